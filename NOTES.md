@@ -1,0 +1,15 @@
+# Notes
+
+## Open questions about the spec
+- **What makes a set of finer tiles "complete"?** Here it has to cover the part of the missing tile that lies in the requested area, and not the whole of that tile. So an area that was sharp at one level stays sharp at the next coarser one, and tiles beyond a picture's edge are never waited for. The price is that a pan can switch a missing tile from finer tiles to a coarser one. The set may mix levels.
+- **What if the finer tiles are incomplete and there's no coarser one?** The spec doesn't rank that case. Here the finer tiles are used as far as they go, and only the rest is a hole.
+- **Is a missing tile worth fetching when finer ones cover it?** Here it is, since it would win and let them go. It's listed last.
+
+## Rules that must always hold
+1. Every spot of the area that I ask for is in exactly one piece or hole, and nothing outside it is.
+2. I see the best tile: the one at my level, or else a complete set of finer ones, or else the nearest coarser one.
+3. A piece only names a tile that I've stored, and the part of it that really lies there.
+4. I never get a hole where a stored tile has something to show.
+5. I'm told to fetch just the tiles that my area lacks at my level, once each.
+6. Removing tiles that are listed as unneeded never changes a registered view, and every tile that no view uses is listed.
+7. A stored tile stays as I stored it until I replace or remove it.
