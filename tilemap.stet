@@ -4,5 +4,11 @@
 pub module
 
 import ./area
+import ./grid
 
 pub type Area<n> = area.Area<n>
+pub type Tile<n> = grid.Tile<n>
+pub type Grid<n> = grid.Grid<n>
+pub type GridError = grid.GridError
+pub type NoSuchLevel = grid.NoSuchLevel
+pub type TooFarOut = grid.TooFarOut

@@ -1,0 +1,45 @@
+test "a tile at the next level spans half as much" {
+  grid = Grid([256, 100], finest_level: 2)
+  expect grid.finest_level() == 2
+  expect grid.area_of(Tile { level: 0, position: [0, 0] })
+    == Area { low: [0, 0], high: [1024, 400] }
+  expect grid.area_of(Tile { level: 2, position: [3, -1] })
+    == Area { low: [768, -100], high: [1024, 0] }
+}
+
+test "each axis can divide in its own way" {
+  spectrogram = Grid([1000, 512], finest_level: 2, split: [10, 1])
+  expect spectrogram.area_of(Tile { level: 0, position: [1, 0] })
+    == Area { low: [100_000, 0], high: [200_000, 512] }
+}
+
+test "a grid that makes no sense is refused" {
+  expect Grid([256, 0], 3) fails :empty_tile
+  expect Grid([256, 256], 3, split: [2, 0]) fails :bad_split
+  expect Grid([256, 256], 3, split: [1, 1]) fails :bad_split
+  expect Grid([256], -1) fails :negative_level
+}
+
+test "there can be as many levels as an Int has room for" {
+  expect Grid([1], 62).span(0) == [1 << 62]
+  expect Grid([1], each(63, Int.max_value())) fails :too_many_levels
+}
+
+test "a tile that isn't on the grid has no area" {
+  grid = Grid([4], 2)
+  level = each(-1, 3)
+  expect grid.area_of(Tile { level, position: [0] }) fails NoSuchLevel { level, finest_level: 2 }
+  position = each(Int.min_value(), Int.max_value() / 4)
+  expect grid.area_of(Tile { level: 2, position: [position] }) fails TooFarOut {}
+}
+
+test "a point lies in its tile, and in that tile's parent" (x: i32, y: i32) {
+  grid = Grid([5, 3], 4, split: [2, 3])
+  point = [Int(x), Int(y)]
+  sample = Area { low: point, high: [point[0] + 1, point[1] + 1] }
+  for level in 1..=4 {
+    tile = grid.tile_at(level, point)
+    expect grid.area_of(tile).overlap(sample) == sample
+    expect grid.parent(tile) == grid.tile_at(level - 1, point)
+  }
+}
