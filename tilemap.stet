@@ -4,6 +4,7 @@
 pub module
 
 import ./area
+import ./cover { cover_view }
 import ./grid
 import ./store { Store }
 
@@ -13,6 +14,10 @@ pub type Grid<n> = grid.Grid<n>
 pub type GridError = grid.GridError
 pub type NoSuchLevel = grid.NoSuchLevel
 pub type TooFarOut = grid.TooFarOut
+pub type View<n> = cover.View<n>
+pub type Cover<n> = cover.Cover<n>
+pub type Piece<n> = cover.Piece<n>
+pub type Source<n> = cover.Source<n>
 
 // Holds a value of type T, such as a picture or a texture, for each tile of an n-dimensional grid
 // that has arrived.
@@ -39,3 +44,9 @@ pub fn TileMap.put(edit self, tile: Tile<n>, take value: T) -> ignorable T? fail
 
 // Removes a tile and returns its value, or returns none if it wasn't stored.
 pub fn TileMap.remove(edit self, tile: Tile<n>) -> ignorable T? { @store.remove(tile) }
+
+// Returns which part of which tile to use for each piece of a view, and the tiles worth fetching.
+pub fn TileMap.cover(self, view: View<n>) -> Cover<n> fails NoSuchLevel {
+  @store.grid.check_level(view.level)
+  cover_view(@store, view)
+}

@@ -17,3 +17,12 @@ test "a tile at a level that the grid lacks is refused" {
   expect map.put(at(level, 0), "lost") fails NoSuchLevel { level, finest_level: 3 }
   expect map.size() == 0 and map.get(at(level, 0)) is none and map.remove(at(level, 0)) is none
 }
+
+test "a view at a level that the grid lacks is refused" {
+  level = each(-1, 4)
+  expect TileMap<Text, 1>(Grid([4], 3))
+    .cover(View { area: Area { low: [0], high: [9] }, level }) fails NoSuchLevel {
+      level,
+      finest_level: 3,
+    }
+}

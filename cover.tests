@@ -1,0 +1,57 @@
+fn at(level: Int, position: Int) -> Tile<1> { Tile { level, position: [position] } }
+
+fn line(low: Int, high: Int) -> Area<1> { Area { low: [low], high: [high] } }
+
+fn store_of<n>(grid: Grid<n>, tiles: [Tile<n>]) -> Store<u8, n> {
+  var store = Store<u8, n>(grid)
+  for tile in tiles { _ = store.put(tile, 0) }
+  store
+}
+
+// Tiles span 32, 16, 8 and 4 samples at levels 0 to 3.
+fn cover_line(tiles: [Tile<1>], area: Area<1>, level: Int) -> Cover<1> {
+  cover_view(store_of(Grid([4], 3), tiles), View { area, level })
+}
+
+fn drawn(cover: Cover<1>) -> List<(Tile<1>, Area<1>)> {
+  cover.pieces.map(piece => (piece.tile, piece.area))
+}
+
+test "a stored tile at the wanted level wins" {
+  cover = cover_line([at(0, 0), at(1, 0), at(2, 0), at(2, 1)], line(3, 16), 1)
+  expect drawn(cover) == [(at(1, 0), line(3, 16))]
+  expect cover.holes.is_empty() and cover.fetch.is_empty()
+}
+
+test "a missing tile borrows from the nearest coarser one" {
+  cover = cover_line([at(0, 0), at(1, 0)], line(12, 20), 3)
+  expect drawn(cover) == [(at(1, 0), line(12, 16)), (at(0, 0), line(16, 20))]
+  expect cover.fetch.size == 2 and cover.holes.is_empty()
+}
+
+test "what no tile shows is a hole" {
+  cover = cover_line([at(2, 0)], line(-3, 10), 2)
+  expect drawn(cover) == [(at(2, 0), line(0, 8))]
+  expect cover.holes == [line(-3, 0), line(8, 10)]
+  expect cover.fetch == [at(2, -1), at(2, 1)]
+}
+
+test "an empty area needs nothing" {
+  expect cover_line([at(0, 0)], each(line(5, 5), line(9, 2)), 2) == Cover<1> {}
+}
+
+test "a piece's source is in its own tile's samples" {
+  store = store_of(Grid([256, 100], 2), [Tile { level: 0, position: [-1, 0] }])
+  area = Area { low: [-255, 100], high: [0, 150] }
+  expect cover_view(store, View { area, level: 2 }).pieces.map(piece => piece.source)
+    == [Source { low: [192.25, 25.0], high: [256.0, 37.5] }]
+}
+
+test "a source is exact at both ends of the range of an Int" {
+  (low, high) = (Int.min_value(), Int.max_value())
+  tiles = [at(0, low / 32), at(0, high / 32)]
+  expect cover_line(tiles, line(low, low + 3), 3).pieces.map(piece => piece.source)
+    == [Source { low: [0.0], high: [0.375] }]
+  expect cover_line(tiles, line(high - 3, high), 3).pieces.map(piece => piece.source)
+    == [Source { low: [3.5], high: [3.875] }]
+}
