@@ -22,6 +22,9 @@ pub data Cover<n> {
   fetch: List<Tile<n>> = [],
 }
 
+// The pieces and holes that make up one cell, which is a part of a view that lies in one tile.
+data Patch<n> { pieces: List<Piece<n>> = [], holes: List<Area<n>> = [] }
+
 pub fn cover_view<T: Owned, n>(store: Store<T, n>, view: View<n>) -> Cover<n> {
   require store.grid.has_level(view.level)
 
@@ -30,21 +33,60 @@ pub fn cover_view<T: Owned, n>(store: Store<T, n>, view: View<n>) -> Cover<n> {
     wanted = store.grid.tile_at(view.level, cell.low)
     if store.has(wanted) {
       cover.pieces.push(piece_of(store.grid, wanted, cell))
-      continue
-    }
-
-    cover.fetch.push(wanted)
-    if nearest_coarser(store, cell, view.level) is some(tile) {
-      cover.pieces.push(piece_of(store.grid, tile, cell))
     } else {
-      cover.holes.push(cell)
+      patch = borrowed_patch(store, cell, view.level)
+      cover.pieces.extend(patch.pieces)
+      cover.holes.extend(patch.holes)
+      cover.fetch.push(wanted)
     }
   }
 
   cover
 }
 
-// The cell has to lie in one tile at `level`.
+// Fills a cell whose own tile at `level` is missing.
+fn borrowed_patch<T: Owned, n>(store: Store<T, n>, cell: Area<n>, level: Int) -> Patch<n> {
+  require store.grid.has_level(level)
+
+  coarser = nearest_coarser(store, cell, level)
+  if finer_patch(store, cell, level, allows_holes: coarser is none) is some(patch) { return patch }
+  match coarser {
+    some(tile) => Patch { pieces: [piece_of(store.grid, tile, cell)] }
+    none => Patch { holes: [cell] }
+  }
+}
+
+// Fills a cell from the nearest levels that are finer than `level`. Returns none if they show none
+// of it, or if they leave a hole and that isn't allowed.
+fn finer_patch<T: Owned, n>(
+  store: Store<T, n>,
+  cell: Area<n>,
+  level: Int,
+  allows_holes: Bool,
+) -> Patch<n>? {
+  require store.grid.has_level(level)
+
+  if not store.has_finer(store.grid.tile_at(level, cell.low)) { return none }
+  var patch = Patch<n> {}
+  for part in cut(cell, store.grid.span(level + 1)) {
+    child = store.grid.tile_at(level + 1, part.low)
+    if store.has(child) {
+      patch.pieces.push(piece_of(store.grid, child, part))
+    } else if finer_patch(store, part, level + 1, allows_holes) is some(inner) {
+      patch.pieces.extend(inner.pieces)
+      patch.holes.extend(inner.holes)
+    } else if allows_holes {
+      patch.holes.push(part)
+    } else {
+      return none
+    }
+  }
+
+  // The finer tiles may all be outside the cell. They mustn't break its hole into smaller ones, or
+  // removing a tile that the view doesn't use would change the view.
+  if patch.pieces.is_empty() { none } else { patch }
+}
+
 fn nearest_coarser<T: Owned, n>(store: Store<T, n>, cell: Area<n>, level: Int) -> Tile<n>? {
   require store.grid.has_level(level)
 

@@ -55,3 +55,37 @@ test "a source is exact at both ends of the range of an Int" {
   expect cover_line(tiles, line(high - 3, high), 3).pieces.map(piece => piece.source)
     == [Source { low: [3.5], high: [3.875] }]
 }
+
+test "a complete set of finer tiles beats a coarser one, and may mix levels" {
+  cover = cover_line([at(0, 0), at(2, 0), at(3, 0), at(3, 2), at(3, 3)], line(0, 16), 1)
+  expect drawn(cover) == [(at(2, 0), line(0, 8)), (at(3, 2), line(8, 12)), (at(3, 3), line(12, 16))]
+  expect cover.holes.is_empty() and cover.fetch == [at(1, 0)]
+}
+
+test "a coarser tile beats an incomplete set of finer ones" {
+  cover = cover_line([at(0, 0), at(2, 0), at(3, 2)], line(0, 16), 1)
+  expect drawn(cover) == [(at(0, 0), line(0, 16))]
+}
+
+test "finer tiles only have to be complete inside the area" {
+  tiles = [at(0, 0), at(2, 0)]
+  expect drawn(cover_line(tiles, line(2, 8), 1)) == [(at(2, 0), line(2, 8))]
+  expect drawn(cover_line(tiles, line(2, 9), 1)) == [(at(0, 0), line(2, 9))]
+}
+
+test "an incomplete set of finer tiles beats a hole" {
+  cover = cover_line([at(3, 2)], line(0, 16), 1)
+  expect drawn(cover) == [(at(3, 2), line(8, 12))]
+  expect cover.holes == [line(0, 8), line(12, 16)]
+}
+
+test "a finer tile outside the area doesn't break up a hole" {
+  expect cover_line([at(3, 3)], line(0, 12), 1) == cover_line([], line(0, 12), 1)
+}
+
+test "one tile is found 62 levels down" {
+  tile = Tile { level: 62, position: [12_345, 1 << 61] }
+  area = Area { low: [0, 0], high: [1 << 62, 1 << 62] }
+  cover = cover_view(store_of(Grid([1, 1], 62), [tile]), View { area, level: 0 })
+  expect cover.pieces.map(piece => piece.tile) == [tile] and cover.holes.size == 3 * 62
+}
