@@ -18,17 +18,21 @@ pub data Cover<n> {
   pieces: List<Piece<n>> = [],
   // Where no stored tile has anything to show.
   holes: List<Area<n>> = [],
-  // The tiles at the wanted level that the area touches and that aren't stored.
+  // The tiles at the wanted level that the area touches and that aren't stored. Those that
+  // would fill a hole come first, then those that would replace a coarser tile, blurriest first,
+  // and then those that would replace finer ones. Among equals, the middle of the area comes first.
   fetch: List<Tile<n>> = [],
 }
 
 // The pieces and holes that make up one cell, which is a part of a view that lies in one tile.
 data Patch<n> { pieces: List<Piece<n>> = [], holes: List<Area<n>> = [] }
 
+data Missing<n> { tile: Tile<n>, cell: Area<n>, sharpness: Int }
+
 pub fn cover_view<T: Owned, n>(store: Store<T, n>, view: View<n>) -> Cover<n> {
   require store.grid.has_level(view.level)
 
-  var cover = Cover<n> {}
+  var cover = Cover<n> {}, missing = List<Missing<n>>()
   for cell in cut(view.area, store.grid.span(view.level)) {
     wanted = store.grid.tile_at(view.level, cell.low)
     if store.has(wanted) {
@@ -37,11 +41,30 @@ pub fn cover_view<T: Owned, n>(store: Store<T, n>, view: View<n>) -> Cover<n> {
       patch = borrowed_patch(store, cell, view.level)
       cover.pieces.extend(patch.pieces)
       cover.holes.extend(patch.holes)
-      cover.fetch.push(wanted)
+      missing.push(Missing { tile: wanted, sharpness: patch.sharpness(view.level), cell })
     }
   }
 
+  missing.sort_by(gap => (gap.sharpness, distance_from_middle(gap.cell, view.area)))
+  cover.fetch = missing.map(gap => gap.tile)
   cover
+}
+
+// Ranks how well a borrowed patch stands in for a tile at `level`. It's -1 if there's a hole, a
+// coarser tile's own level, or `level` for finer tiles.
+fn Patch.sharpness<n>(self, level: Int) -> Int {
+  if @holes.is_empty() { min(@pieces[0].tile.level, level) } else { -1 }
+}
+
+// Returns twice the distance between the two middles, on the axis where it's greatest.
+fn distance_from_middle<n>(cell: Area<n>, area: Area<n>) -> i128 {
+  var distance: i128 = 0
+  for axis in 0..n {
+    offset = i128(cell.low[axis]) + cell.high[axis] - area.low[axis] - area.high[axis]
+    distance = max(distance, max(offset, -offset))
+  }
+
+  distance
 }
 
 // Fills a cell whose own tile at `level` is missing.

@@ -89,3 +89,16 @@ test "one tile is found 62 levels down" {
   cover = cover_view(store_of(Grid([1, 1], 62), [tile]), View { area, level: 0 })
   expect cover.pieces.map(piece => piece.tile) == [tile] and cover.holes.size == 3 * 62
 }
+
+test "holes are fetched first, then blurry tiles, then those with finer stand-ins" {
+  tiles = [at(3, 4), at(3, 5), at(1, 1), at(0, 1)]
+  cover = cover_line(tiles, line(8, 40), 2)
+  expect cover.fetch == [at(2, 1), at(2, 4), at(2, 3), at(2, 2)]
+}
+
+test "among equals, the middle is fetched first" {
+  area = Area { low: [0, 0], high: [20, 20] }
+  fetch = cover_view(store_of(Grid([4, 4], 0), []), View { area, level: 0 }).fetch
+  rings = fetch.map(tile => max((tile.position[0] - 2).abs(), (tile.position[1] - 2).abs()))
+  expect rings.size == 25 and rings.is_sorted()
+}
