@@ -21,9 +21,11 @@ pub type Source<n> = cover.Source<n>
 
 // Holds a value of type T, such as a picture or a texture, for each tile of an n-dimensional grid
 // that has arrived.
-pub type TileMap<T: Owned, n> { store: Store<T, n> }
+pub type TileMap<T: Owned, n> { store: Store<T, n>, views: Map<Text, View<n>> }
 
-pub fn TileMap.new(take grid: Grid<n>) -> TileMap<T, n> { TileMap { store: Store(grid) } }
+pub fn TileMap.new(take grid: Grid<n>) -> TileMap<T, n> {
+  TileMap { store: Store(grid), views: Map() }
+}
 
 pub fn TileMap.grid(self) -> read Grid<n> { @store.grid }
 
@@ -49,4 +51,27 @@ pub fn TileMap.remove(edit self, tile: Tile<n>) -> ignorable T? { @store.remove(
 pub fn TileMap.cover(self, view: View<n>) -> Cover<n> fails NoSuchLevel {
   @store.grid.check_level(view.level)
   cover_view(@store, view)
+}
+
+// Registers a view, or moves the one that has this name. The tiles that it uses count as needed.
+pub fn TileMap.set_view(edit self, name: Str, view: View<n>) fails NoSuchLevel {
+  @store.grid.check_level(view.level)
+  @views[name] = view
+}
+
+// Returns the view that's registered under a name.
+pub fn TileMap.view(self, name: Str) -> View<n>? { @views.get(name) }
+
+// Forgets a view and returns it, or returns none if no view has this name. Its tiles stay stored.
+pub fn TileMap.remove_view(edit self, name: Str) -> ignorable View<n>? { @views.swap_remove(name) }
+
+// Lists the stored tiles that no registered view uses, in no particular order. Any or all of them
+// can be removed without changing those views. Ask again once the tiles or views have changed.
+pub fn TileMap.unneeded(self) -> List<Tile<n>> {
+  var needed = Set<Tile<n>>()
+  for _, view in @views {
+    for piece in cover_view(@store, view).pieces { needed.add(piece.tile) }
+  }
+
+  @tiles().filter(tile => not needed.has(tile))
 }
