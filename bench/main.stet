@@ -1,0 +1,47 @@
+// Times a street map with a million stored tiles.
+
+import tilemap { Area, Grid, Tile, TileMap, View }
+
+const finest_level = 22
+const side = 1024
+
+fn timed<E>(label: Str, repeats: Int, work: fn(Int) -> Int fails E) fails E {
+  start = Clock.monotonic()
+  var answer = 0
+  for round in 0..repeats { answer = work(round) }
+  Console.print("{label}: {answer} in {(Clock.monotonic() - start) / repeats}")
+}
+
+// A view of a screen of 3840 by 2160 pixels, moved along a little.
+fn screen(level: Int, pan: Int) -> View<2> {
+  scale = 1 << (finest_level - level)
+  View { area: Area { low: [pan * scale, 0], high: [(pan + 3840) * scale, 2160 * scale] }, level }
+}
+
+fn main() {
+  var map = TileMap<Int, 2>(Grid([256, 256], finest_level))
+  map.put(Tile { level: 0, position: [0, 0] }, 0)
+  timed("tiles stored", 1, _ => {
+    for x in 0..side {
+      for y in 0..side { map.put(Tile { level: 20, position: [x, y] }, 0) }
+    }
+
+    map.size()
+  })
+
+  timed("pieces from the wanted level", 1000, pan => map.cover(screen(20, pan)).pieces.size)
+  timed("pieces from a coarser level", 1000, pan => map.cover(screen(22, pan)).pieces.size)
+  timed("pieces from a finer level", 1000, pan => map.cover(screen(19, pan)).pieces.size)
+  timed("pieces from 10 levels finer", 1, _ => map.cover(screen(10, 0)).pieces.size)
+  timed("pieces past incomplete finer ones", 1000, pan => map.cover(screen(9, pan)).pieces.size)
+
+  everything = Area { low: [0, 0], high: [side * 1024, side * 1024] }
+  timed("tiles to fetch", 1, _ => map.cover(View { area: everything, level: 21 }).fetch.size)
+
+  map.set_view("screen", screen(20, 0))
+  timed("unneeded tiles", 1, _ => map.unneeded().size)
+  timed("tiles left after removing them", 1, _ => {
+    for tile in map.unneeded() { map.remove(tile) }
+    map.size()
+  })
+}
