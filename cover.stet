@@ -1,6 +1,6 @@
 // Chooses the tiles that show an area.
 
-import ./area { Area, cut }
+import ./area { Area }
 import ./grid { Grid, Tile }
 import ./store { Store }
 
@@ -33,7 +33,7 @@ pub fn cover_view<T: Owned, n>(store: Store<T, n>, view: View<n>) -> Cover<n> {
   require store.grid.has_level(view.level)
 
   var cover = Cover<n> {}, missing = List<Missing<n>>()
-  for cell in cut(view.area, store.grid.span(view.level)) {
+  for cell in store.grid.cells(view.area, view.level) {
     wanted = store.grid.tile_at(view.level, cell.low)
     if store.has(wanted) {
       cover.pieces.push(piece_of(store.grid, wanted, cell))
@@ -91,7 +91,7 @@ fn finer_patch<T: Owned, n>(
 
   if not store.has_finer(store.grid.tile_at(level, cell.low)) { return none }
   var patch = Patch<n> {}
-  for part in cut(cell, store.grid.span(level + 1)) {
+  for part in store.grid.cells(cell, level + 1) {
     child = store.grid.tile_at(level + 1, part.low)
     if store.has(child) {
       patch.pieces.push(piece_of(store.grid, child, part))

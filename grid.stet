@@ -1,6 +1,8 @@
 // Where each tile lies, at each level.
 
-import ./area { Area }
+part proofs/grid
+
+import ./area { Area, cut, is_cut_from, times_held }
 
 // Names a tile. Level 0 is the coarsest. At every level, the tile at position 0 starts at sample 0,
 // and positions go on in both directions.
@@ -14,6 +16,8 @@ pub type Grid<n> {
   // For each level, the finest level's samples that one tile stretches over.
   spans: List<[Int; n]>,
 }
+  claim every axis in 0..n { @tile_size[axis] > 0 and @split[axis] > 0 }
+  claim are_spans(@spans, @tile_size, @split)
 
 pub type GridError = empty_tile | bad_split | negative_level | too_many_levels
 
@@ -45,12 +49,20 @@ TooFarOut is Shown {
 // Makes a grid with the levels from 0 to `finest_level`.
 pub fn Grid.new<n>(tile_size: [Int; n], finest_level: Int, split: [Int; n] = [2; n]) -> Grid<n>
     fails GridError {
+  claim if succeeds {
+    result.tile_size == tile_size
+      and result.split == split
+      and result.finest_level() == finest_level
+  }
+
   if tile_size.any(size => size < 1) { fail :empty_tile }
   if split.any(parts => parts < 1) or split.all(parts => parts == 1) { fail :bad_split }
   if finest_level < 0 { fail :negative_level }
 
   var spans: List<[Int; n]> = [tile_size]
-  for _ in 0..finest_level {
+  for added in 0..finest_level {
+    invariant spans.size == added + 1 and are_spans(spans, tile_size, split)
+
     var span = spans[0]
     for axis in 0..n {
       span[axis] = span[axis].checked_mul(split[axis]) else fail :too_many_levels
@@ -72,6 +84,12 @@ internal fn Grid.check_level<n>(self, level: Int) fails NoSuchLevel {
 
 // Returns the samples of the finest level that a tile stretches over.
 pub fn Grid.area_of<n>(self, tile: Tile<n>) -> Area<n> fails NoSuchLevel | TooFarOut {
+  claim if succeeds {
+    every point: [Int; n] {
+      result.holds(point) == (@tile_over(tile.level, point) == tile)
+    }
+  }
+
   @check_level(tile.level)
   var bounds = Area { low: [0; n], high: [0; n] }
   for axis, length in @span(tile.level) {
@@ -91,12 +109,31 @@ internal fn Grid.span<n>(self, level: Int) -> [Int; n] {
 internal fn Grid.tile_at<n>(self, level: Int, point: [Int; n]) -> Tile<n> {
   require @has_level(level)
 
+  claim result == @tile_over(level, point)
+
   Tile { level, position: divided(point, @spans[level]) }
+}
+
+// Cuts an area into cells, one for each tile that it touches at a level.
+internal fn Grid.cells<n>(self, area: Area<n>, level: Int) -> List<Area<n>> {
+  require @has_level(level)
+
+  claim every point: [Int; n] { times_held(result, point) == Int(area.holds(point)) }
+  claim every cell in result { @is_cell(cell, area, level) }
+
+  cells = cut(area, @spans[level])
+  prove every cell in cells { @is_cell(cell, area, level) } by {
+    cut_gives_cells(self, cell, area, level)
+  }
+
+  cells
 }
 
 // Returns the tile one level coarser that this one is a part of.
 internal fn Grid.parent<n>(self, tile: Tile<n>) -> Tile<n> {
   require tile.level > 0
+
+  claim result == @tile_above(tile)
 
   Tile { level: tile.level - 1, position: divided(tile.position, @split) }
 }
@@ -104,7 +141,58 @@ internal fn Grid.parent<n>(self, tile: Tile<n>) -> Tile<n> {
 fn divided<n>(point: [Int; n], divisor: [Int; n]) -> [Int; n] {
   require every length in divisor { length > 0 }
 
+  claim every axis in 0..n { result[axis] == point[axis].floor_div(divisor[axis]) }
+
   var quotient = point
   for axis in 0..n { quotient[axis] = point[axis].floor_div(divisor[axis]) }
   quotient
+}
+
+// The claims are written in terms of these definitions.
+
+// Whether the last span is a tile's size, and each of the others divides into the next.
+spec fn are_spans<n>(spans: [[Int; n]], tile_size: [Int; n], split: [Int; n]) -> Bool {
+  spans.size > 0
+    and spans[spans.size - 1] == tile_size
+    and (every span in spans {
+      every axis in 0..n { span[axis] > 0 }
+    })
+    and every level in 1..spans.size {
+      every axis in 0..n { spans[level - 1][axis] == spans[level][axis] * split[axis] }
+    }
+}
+
+// The tile that a point lies in at a level, which `area_of` is proved to agree with.
+pub spec fn Grid.tile_over<n>(self, level: Int, point: [Int; n]) -> Tile<n> {
+  opaque
+
+  require @has_level(level)
+  claim result.level == level
+
+  Tile { level, position: divided(point, @spans[level]) }
+}
+
+pub spec fn Grid.tile_above<n>(self, tile: Tile<n>) -> Tile<n> {
+  opaque
+
+  require tile.level > 0
+  claim result.level == tile.level - 1
+
+  Tile { level: tile.level - 1, position: divided(tile.position, @split) }
+}
+
+// Whether a tile is one of those that `outer` divides into, at any finer level.
+pub spec fn Grid.is_inside<n>(self, tile: Tile<n>, outer: Tile<n>) -> Bool {
+  decreases max(tile.level, 0)
+  claim if result { 0 <= outer.level < tile.level }
+
+  tile.level > 0 and (@tile_above(tile) == outer or @is_inside(@tile_above(tile), outer))
+}
+
+// Whether a cell is just the part of an area that lies in one tile of a level.
+pub spec fn Grid.is_cell<n>(self, cell: Area<n>, area: Area<n>, level: Int) -> Bool {
+  @has_level(level) and cell.holds(cell.low) and every point: [Int; n] {
+    cell.holds(point)
+      == (area.holds(point) and @tile_over(level, point) == @tile_over(level, cell.low))
+  }
 }

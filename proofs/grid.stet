@@ -1,0 +1,80 @@
+part of grid
+
+proof fn same_quotient(a: Int, b: Int, step: Int) {
+  require step > 0
+
+  claim (a.floor_div(step) == b.floor_div(step)) == (0 <= a - (b - b.floor_mod(step)) < step)
+}
+
+proof fn divide_twice(a: Int, first: Int, second: Int) {
+  require first > 0, second > 0
+
+  claim a.floor_div(first).floor_div(second) == a.floor_div(first * second)
+}
+
+proof fn cut_gives_cells<n>(grid: Grid<n>, cell: Area<n>, area: Area<n>, level: Int) {
+  require grid.has_level(level), is_cut_from(cell, area, grid.spans[level], 0)
+
+  claim grid.is_cell(cell, area, level)
+
+  prove every point: [Int; n] {
+    cell.holds(point)
+      == (area.holds(point) and grid.tile_over(level, point) == grid.tile_over(level, cell.low))
+  } by {
+    prove every axis in 0..n {
+      (point[axis].floor_div(grid.spans[level][axis])
+          == cell.low[axis].floor_div(grid.spans[level][axis]))
+        == (0
+          <= point[axis] - (cell.low[axis] - cell.low[axis].floor_mod(grid.spans[level][axis]))
+          < grid.spans[level][axis])
+    } by {
+      same_quotient(point[axis], cell.low[axis], grid.spans[level][axis])
+    }
+  }
+}
+
+proof fn tiles_nest_once<n>(grid: Grid<n>, level: Int, point: [Int; n]) {
+  require level > 0, grid.has_level(level)
+
+  claim grid.tile_above(grid.tile_over(level, point)) == grid.tile_over(level - 1, point)
+
+  prove every axis in 0..n {
+    point[axis].floor_div(grid.spans[level][axis]).floor_div(grid.split[axis])
+      == point[axis].floor_div(grid.spans[level - 1][axis])
+  } by {
+    divide_twice(point[axis], grid.spans[level][axis], grid.split[axis])
+  }
+}
+
+// The tiles over a point lie inside each other.
+pub proof fn tiles_nest<n>(grid: Grid<n>, coarse: Int, fine: Int, point: [Int; n]) {
+  require 0 <= coarse < fine, grid.has_level(fine)
+  decreases fine
+
+  claim grid.is_inside(grid.tile_over(fine, point), grid.tile_over(coarse, point))
+
+  tiles_nest_once(grid, fine, point)
+  if coarse < fine - 1 { tiles_nest(grid, coarse, fine - 1, point) }
+}
+
+// Two points that share a tile share every coarser one.
+pub proof fn share_coarser_tiles<n>(
+  grid: Grid<n>,
+  coarse: Int,
+  fine: Int,
+  a: [Int; n],
+  b: [Int; n],
+) {
+  require 0 <= coarse <= fine,
+    grid.has_level(fine),
+    grid.tile_over(fine, a) == grid.tile_over(fine, b)
+  decreases fine
+
+  claim grid.tile_over(coarse, a) == grid.tile_over(coarse, b)
+
+  if coarse < fine {
+    tiles_nest_once(grid, fine, a)
+    tiles_nest_once(grid, fine, b)
+    share_coarser_tiles(grid, coarse, fine - 1, a, b)
+  }
+}
