@@ -9,6 +9,11 @@ pub type Store<T: Owned, n> {
   // left out. It lets a search for finer tiles skip every branch that has none.
   finer_counts: Map<Tile<n>, Int>,
 }
+  claim every tile, _ in @values { @grid.has_level(tile.level) }
+  claim has_no_zeros(@finer_counts)
+  claim every outer: Tile<n> {
+    count_for(@finer_counts, outer) == @values.keys().count(tile => @grid.is_inside(tile, outer))
+  }
 
 pub fn Store.new(take grid: Grid<n>) -> Store<T, n> {
   Store { grid, values: Map(), finer_counts: Map() }
@@ -16,7 +21,11 @@ pub fn Store.new(take grid: Grid<n>) -> Store<T, n> {
 
 pub fn Store.has(self, tile: Tile<n>) -> Bool { @values.has(tile) }
 
-pub fn Store.has_finer(self, tile: Tile<n>) -> Bool { @finer_counts.has(tile) }
+pub fn Store.has_finer(self, tile: Tile<n>) -> Bool {
+  claim result == any stored, _ in @values { @grid.is_inside(stored, tile) }
+
+  @finer_counts.has(tile)
+}
 
 pub fn Store.put(edit self, tile: Tile<n>, take value: T) -> T? fails NoSuchLevel {
   @grid.check_level(tile.level)
@@ -37,10 +46,30 @@ fn count_in_ancestors<n>(
   tile: Tile<n>,
   change: Int,
 ) {
+  claim every outer: Tile<n> {
+    count_for(counts, outer)
+      == count_for(old counts, outer) + if grid.is_inside(tile, outer) { change } else { 0 }
+  }
+
+  claim if has_no_zeros(old counts) { has_no_zeros(counts) }
+
   var ancestor = tile
   while ancestor.level > 0 {
+    decreases ancestor.level
+    invariant if has_no_zeros(old counts) { has_no_zeros(counts) }
+    invariant every outer: Tile<n> {
+      count_for(counts, outer) + (if grid.is_inside(ancestor, outer) { change } else { 0 })
+        == count_for(old counts, outer) + (if grid.is_inside(tile, outer) { change } else { 0 })
+    }
+
     ancestor = grid.parent(ancestor)
     count = (counts.get(ancestor) else 0) + change
     if count == 0 { counts.swap_remove(ancestor) } else { counts[ancestor] = count }
   }
+}
+
+spec fn count_for<n>(counts: Map<Tile<n>, Int>, tile: Tile<n>) -> Int { counts.get(tile) else 0 }
+
+spec fn has_no_zeros<n>(counts: Map<Tile<n>, Int>) -> Bool {
+  every _, count in counts { count != 0 }
 }

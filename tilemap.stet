@@ -24,6 +24,8 @@ pub type Source<n> = cover.Source<n>
 pub type TileMap<T: Owned, n> { store: Store<T, n>, views: Map<Text, View<n>> }
 
 pub fn TileMap.new(take grid: Grid<n>) -> TileMap<T, n> {
+  claim result.size() == 0 and identical(result.grid(), old grid)
+
   TileMap { store: Store(grid), views: Map() }
 }
 
@@ -41,11 +43,24 @@ pub fn TileMap.get(self, tile: Tile<n>) -> read T? { @store.values.get(tile) }
 
 // Stores a tile's value, and returns the one that it replaces.
 pub fn TileMap.put(edit self, tile: Tile<n>, take value: T) -> ignorable T? fails NoSuchLevel {
+  claim fails == not @grid().has_level(tile.level)
+  claim if fails { identical(self, old self) }
+  claim if succeeds {
+    identical(@get(tile), some(old value)) and identical(result, (old self).get(tile))
+  }
+
+  claim @differs_only_at(old self, tile)
+
   @store.put(tile, value)
 }
 
 // Removes a tile and returns its value, or returns none if it wasn't stored.
-pub fn TileMap.remove(edit self, tile: Tile<n>) -> ignorable T? { @store.remove(tile) }
+pub fn TileMap.remove(edit self, tile: Tile<n>) -> ignorable T? {
+  claim not @has(tile) and identical(result, (old self).get(tile))
+  claim @differs_only_at(old self, tile)
+
+  @store.remove(tile)
+}
 
 // Returns which part of which tile to use for each piece of a view, and the tiles worth fetching.
 pub fn TileMap.cover(self, view: View<n>) -> Cover<n> fails NoSuchLevel {
@@ -74,4 +89,12 @@ pub fn TileMap.unneeded(self) -> List<Tile<n>> {
   }
 
   @tiles().filter(tile => not needed.has(tile))
+}
+
+// The claims are written in terms of these definitions.
+
+pub spec fn TileMap.differs_only_at(self, before: TileMap<T, n>, tile: Tile<n>) -> Bool {
+  identical(@grid(), before.grid())
+    and identical(@views, before.views)
+    and every other: Tile<n> { other == tile or identical(@get(other), before.get(other)) }
 }
