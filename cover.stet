@@ -1,7 +1,10 @@
 // Chooses the tiles that show an area.
 
-import ./area { Area }
-import ./grid { Grid, Tile }
+part proofs/cover
+
+import ./area { Area, times_held }
+import ./best { best_tile, coarser_tile, finer_tile, has_complete_set }
+import ./grid { Grid, Tile, share_coarser_tiles, tiles_nest }
 import ./store { Store }
 
 // An area to show, and the level that's wanted for it.
@@ -32,13 +35,26 @@ data Missing<n> { tile: Tile<n>, cell: Area<n>, sharpness: Int }
 pub fn cover_view<T: Owned, n>(store: Store<T, n>, view: View<n>) -> Cover<n> {
   require store.grid.has_level(view.level)
 
+  claim every point: [Int; n] {
+    times_covered(result.pieces, result.holes, point) == Int(view.area.holds(point))
+  }
+
+  claim shows_best(result.pieces, result.holes, store, view)
+
   var cover = Cover<n> {}, missing = List<Missing<n>>()
-  for cell in store.grid.cells(view.area, view.level) {
+  cells = store.grid.cells(view.area, view.level)
+  for done, cell in cells {
+    invariant every point: [Int; n] {
+      times_covered(cover.pieces, cover.holes, point) == times_held(cells[..done], point)
+    }
+
+    invariant shows_best(cover.pieces, cover.holes, store, view)
+
     wanted = store.grid.tile_at(view.level, cell.low)
     if store.has(wanted) {
       cover.pieces.push(piece_of(store.grid, wanted, cell))
     } else {
-      patch = borrowed_patch(store, cell, view.level)
+      patch = borrowed_patch(store, view, cell)
       cover.pieces.extend(patch.pieces)
       cover.holes.extend(patch.holes)
       missing.push(Missing { tile: wanted, sharpness: patch.sharpness(view.level), cell })
@@ -67,12 +83,23 @@ fn distance_from_middle<n>(cell: Area<n>, area: Area<n>) -> i128 {
   distance
 }
 
-// Fills a cell whose own tile at `level` is missing.
-fn borrowed_patch<T: Owned, n>(store: Store<T, n>, cell: Area<n>, level: Int) -> Patch<n> {
-  require store.grid.has_level(level)
+// Fills a cell of a view whose wanted tile is missing.
+fn borrowed_patch<T: Owned, n>(store: Store<T, n>, view: View<n>, cell: Area<n>) -> Patch<n> {
+  require store.grid.has_level(view.level)
+  proved require store.grid.is_cell(cell, view.area, view.level)
+  proved require not store.has(store.grid.tile_over(view.level, cell.low))
 
-  coarser = nearest_coarser(store, cell, level)
-  if finer_patch(store, cell, level, allows_holes: coarser is none) is some(patch) { return patch }
+  claim every point: [Int; n] {
+    times_covered(result.pieces, result.holes, point) == Int(cell.holds(point))
+  }
+
+  claim shows_best(result.pieces, result.holes, store, view)
+
+  coarser = nearest_coarser(store, cell, view.level)
+  if finer_patch(store, cell, view.level, allows_holes: coarser is none) is some(patch) {
+    return patch
+  }
+
   match coarser {
     some(tile) => Patch { pieces: [piece_of(store.grid, tile, cell)] }
     none => Patch { holes: [cell] }
@@ -81,6 +108,7 @@ fn borrowed_patch<T: Owned, n>(store: Store<T, n>, cell: Area<n>, level: Int) ->
 
 // Fills a cell from the nearest levels that are finer than `level`. Returns none if they show none
 // of it, or if they leave a hole and that isn't allowed.
+// allow(deep-input): Each call goes one level finer, and a grid has at most 63 levels.
 fn finer_patch<T: Owned, n>(
   store: Store<T, n>,
   cell: Area<n>,
@@ -88,10 +116,44 @@ fn finer_patch<T: Owned, n>(
   allows_holes: Bool,
 ) -> Patch<n>? {
   require store.grid.has_level(level)
+  proved require is_in_one_tile(store.grid, cell, level)
+  decreases store.grid.finest_level() - level
 
-  if not store.has_finer(store.grid.tile_at(level, cell.low)) { return none }
+  claim terminates
+  claim match result {
+    some(patch) => (allows_holes or patch.holes.is_empty())
+      and shows_finer(patch.pieces, patch.holes, store, level)
+      and every point: [Int; n] {
+        times_covered(patch.pieces, patch.holes, point) == Int(cell.holds(point))
+      }
+    none => if allows_holes {
+      lacks_all_finer(store, cell, level)
+    } else {
+      lacks_some_finer(store, cell, level)
+    }
+  }
+
+  if not store.has_finer(store.grid.tile_at(level, cell.low)) {
+    prove every point: [Int; n] {
+      if cell.holds(point) { finer_tile(store, level, point) is none }
+    } by {
+      if finer_tile(store, level, point) is some(tile) {
+        tiles_nest(store.grid, level, tile.level, point)
+      }
+    }
+
+    return none
+  }
+
   var patch = Patch<n> {}
-  for part in store.grid.cells(cell, level + 1) {
+  parts = store.grid.cells(cell, level + 1)
+  for done, part in parts {
+    invariant allows_holes or patch.holes.is_empty()
+    invariant shows_finer(patch.pieces, patch.holes, store, level)
+    invariant every point: [Int; n] {
+      times_covered(patch.pieces, patch.holes, point) == times_held(parts[..done], point)
+    }
+
     child = store.grid.tile_at(level + 1, part.low)
     if store.has(child) {
       patch.pieces.push(piece_of(store.grid, child, part))
@@ -112,8 +174,23 @@ fn finer_patch<T: Owned, n>(
 
 fn nearest_coarser<T: Owned, n>(store: Store<T, n>, cell: Area<n>, level: Int) -> Tile<n>? {
   require store.grid.has_level(level)
+  proved require is_in_one_tile(store.grid, cell, level)
+
+  claim every point: [Int; n] {
+    if cell.holds(point) { coarser_tile(store, level, point) == result }
+  }
+
+  prove every point: [Int; n] {
+    if cell.holds(point) {
+      coarser_tile(store, level, point) == coarser_tile(store, level, cell.low)
+    }
+  } by {
+    share_coarser_tile(store, level, point, cell.low)
+  }
 
   for coarser in reverse 0..level {
+    invariant coarser_tile(store, level, cell.low) == coarser_tile(store, coarser, cell.low)
+
     tile = store.grid.tile_at(coarser, cell.low)
     if store.has(tile) { return tile }
   }
@@ -124,6 +201,8 @@ fn nearest_coarser<T: Owned, n>(store: Store<T, n>, cell: Area<n>, level: Int) -
 // The cell has to lie in the tile.
 fn piece_of<n>(grid: Grid<n>, tile: Tile<n>, cell: Area<n>) -> Piece<n> {
   require grid.has_level(tile.level)
+
+  claim result.tile == tile and result.area == cell
 
   var source = Source { low: [0.0; n], high: [0.0; n] }
   for axis, length in grid.span(tile.level) {
@@ -136,4 +215,29 @@ fn piece_of<n>(grid: Grid<n>, tile: Tile<n>, cell: Area<n>) -> Piece<n> {
   }
 
   Piece { tile, source, area: cell }
+}
+
+// The claims are written in terms of these definitions.
+
+pub spec fn times_covered<n>(pieces: [Piece<n>], holes: [Area<n>], point: [Int; n]) -> Int {
+  pieces.count(piece => piece.area.holds(point)) + times_held(holes, point)
+}
+
+// Whether each point of a piece has that piece's tile as its best, and no point of a hole has any.
+pub spec fn shows_best<T: Owned, n>(
+  pieces: [Piece<n>],
+  holes: [Area<n>],
+  store: Store<T, n>,
+  view: View<n>,
+) -> Bool {
+  (every piece in pieces {
+    piece.area.holds(piece.area.low) and every point: [Int; n] {
+      if piece.area.holds(point) { best_tile(store, view, point) == piece.tile }
+    }
+  })
+    and every hole in holes {
+      every point: [Int; n] {
+        if hole.holds(point) { best_tile(store, view, point) is none }
+      }
+    }
 }

@@ -172,6 +172,10 @@ pub spec fn Grid.tile_over<n>(self, level: Int, point: [Int; n]) -> Tile<n> {
   Tile { level, position: divided(point, @spans[level]) }
 }
 
+pub spec fn Grid.lies_in<n>(self, point: [Int; n], tile: Tile<n>) -> Bool {
+  @has_level(tile.level) and @tile_over(tile.level, point) == tile
+}
+
 pub spec fn Grid.tile_above<n>(self, tile: Tile<n>) -> Tile<n> {
   opaque
 

@@ -4,7 +4,7 @@
 pub module
 
 import ./area
-import ./cover { cover_view }
+import ./cover { cover_view, shows_best, times_covered }
 import ./grid
 import ./store { Store }
 
@@ -64,6 +64,35 @@ pub fn TileMap.remove(edit self, tile: Tile<n>) -> ignorable T? {
 
 // Returns which part of which tile to use for each piece of a view, and the tiles worth fetching.
 pub fn TileMap.cover(self, view: View<n>) -> Cover<n> fails NoSuchLevel {
+  claim fails == not @grid().has_level(view.level)
+  claim if succeeds {
+    every point: [Int; n] {
+      times_covered(result.pieces, result.holes, point) == Int(view.area.holds(point))
+    }
+  }
+
+  claim if succeeds { shows_best(result.pieces, result.holes, @store, view) }
+
+  // Whatever the ranking, no piece shows a missing or misplaced tile, and no hole hides a stored
+  // one.
+  claim if succeeds {
+    every piece in result.pieces {
+      @has(piece.tile) and every point: [Int; n] {
+        if piece.area.holds(point) { @grid().lies_in(point, piece.tile) }
+      }
+    }
+  }
+
+  claim if succeeds {
+    every hole in result.holes {
+      every point: [Int; n] {
+        every tile: Tile<n> {
+          if hole.holds(point) and @grid().lies_in(point, tile) { not @has(tile) }
+        }
+      }
+    }
+  }
+
   @store.grid.check_level(view.level)
   cover_view(@store, view)
 }

@@ -1,0 +1,47 @@
+part of cover
+
+spec fn is_in_one_tile<n>(grid: Grid<n>, cell: Area<n>, level: Int) -> Bool {
+  grid.has_level(level) and cell.holds(cell.low) and every point: [Int; n] {
+    if cell.holds(point) {
+      grid.tile_over(level, point) == grid.tile_over(level, cell.low)
+    }
+  }
+}
+
+spec fn shows_finer<T: Owned, n>(
+  pieces: [Piece<n>],
+  holes: [Area<n>],
+  store: Store<T, n>,
+  level: Int,
+) -> Bool {
+  (every piece in pieces {
+    piece.area.holds(piece.area.low) and every point: [Int; n] {
+      if piece.area.holds(point) { finer_tile(store, level, point) == piece.tile }
+    }
+  }) and every hole in holes { lacks_all_finer(store, hole, level) }
+}
+
+spec fn lacks_all_finer<T: Owned, n>(store: Store<T, n>, cell: Area<n>, level: Int) -> Bool {
+  every point: [Int; n] {
+    if cell.holds(point) { finer_tile(store, level, point) is none }
+  }
+}
+
+spec fn lacks_some_finer<T: Owned, n>(store: Store<T, n>, cell: Area<n>, level: Int) -> Bool {
+  any point: [Int; n] {
+    cell.holds(point) and finer_tile(store, level, point) is none
+  }
+}
+
+proof fn share_coarser_tile<T: Owned, n>(store: Store<T, n>, level: Int, a: [Int; n], b: [Int; n]) {
+  require store.grid.has_level(level),
+    store.grid.tile_over(level, a) == store.grid.tile_over(level, b)
+  decreases level
+
+  claim coarser_tile(store, level, a) == coarser_tile(store, level, b)
+
+  if level > 0 {
+    share_coarser_tiles(store.grid, level - 1, level, a, b)
+    share_coarser_tile(store, level - 1, a, b)
+  }
+}
