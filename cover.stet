@@ -40,6 +40,7 @@ pub fn cover_view<T: Owned, n>(store: Store<T, n>, view: View<n>) -> Cover<n> {
   }
 
   claim shows_best(result.pieces, result.holes, store, view)
+  claim lists_missing(result.fetch, store, view)
 
   var cover = Cover<n> {}, missing = List<Missing<n>>()
   cells = store.grid.cells(view.area, view.level)
@@ -49,6 +50,11 @@ pub fn cover_view<T: Owned, n>(store: Store<T, n>, view: View<n>) -> Cover<n> {
     }
 
     invariant shows_best(cover.pieces, cover.holes, store, view)
+    invariant every gap in missing { is_missing(store, view, gap.tile) }
+    invariant every earlier in cells[..done] {
+      store.has(store.grid.tile_over(view.level, earlier.low))
+        or any gap in missing { gap.tile == store.grid.tile_over(view.level, earlier.low) }
+    }
 
     wanted = store.grid.tile_at(view.level, cell.low)
     if store.has(wanted) {
@@ -61,9 +67,33 @@ pub fn cover_view<T: Owned, n>(store: Store<T, n>, view: View<n>) -> Cover<n> {
     }
   }
 
-  missing.sort_by(gap => (gap.sharpness, distance_from_middle(gap.cell, view.area)))
-  cover.fetch = missing.map(gap => gap.tile)
+  cover.fetch = most_useful_first(missing, view.area)
+  prove every cell in cells {
+    store.has(store.grid.tile_over(view.level, cell.low))
+      or cover.fetch.has(store.grid.tile_over(view.level, cell.low))
+  }
+
+  prove every point: [Int; n] {
+    if view.area.holds(point) {
+      store.has(store.grid.tile_over(view.level, point))
+        or cover.fetch.has(store.grid.tile_over(view.level, point))
+    }
+  } by {
+    prove times_held(cells, point) == 1
+    prove any cell in cells { cell.holds(point) }
+  }
+
   cover
+}
+
+fn most_useful_first<n>(take missing: List<Missing<n>>, area: Area<n>) -> List<Tile<n>> {
+  claim every gap in old missing { result.has(gap.tile) }
+  claim every tile in result {
+    any gap in old missing { gap.tile == tile }
+  }
+
+  missing.sort_by(gap => (gap.sharpness, distance_from_middle(gap.cell, area)))
+  missing.map(gap => gap.tile)
 }
 
 // Ranks how well a borrowed patch stands in for a tile at `level`. It's -1 if there's a hole, a
@@ -240,4 +270,19 @@ pub spec fn shows_best<T: Owned, n>(
         if hole.holds(point) { best_tile(store, view, point) is none }
       }
     }
+}
+
+pub spec fn lists_missing<T: Owned, n>(
+  fetch: [Tile<n>],
+  store: Store<T, n>,
+  view: View<n>,
+) -> Bool {
+  every tile: Tile<n> { fetch.has(tile) == is_missing(store, view, tile) }
+}
+
+// Whether a tile is at a view's level, lies under some point of its area, and isn't stored.
+pub spec fn is_missing<T: Owned, n>(store: Store<T, n>, view: View<n>, tile: Tile<n>) -> Bool {
+  tile.level == view.level
+    and not store.has(tile)
+    and any point: [Int; n] { view.area.holds(point) and store.grid.lies_in(point, tile) }
 }

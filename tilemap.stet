@@ -4,7 +4,7 @@
 pub module
 
 import ./area
-import ./cover { cover_view, shows_best, times_covered }
+import ./cover { cover_view, lists_missing, shows_best, times_covered }
 import ./grid
 import ./store { Store }
 
@@ -72,6 +72,7 @@ pub fn TileMap.cover(self, view: View<n>) -> Cover<n> fails NoSuchLevel {
   }
 
   claim if succeeds { shows_best(result.pieces, result.holes, @store, view) }
+  claim if succeeds { lists_missing(result.fetch, @store, view) }
 
   // Whatever the ranking, no piece shows a missing or misplaced tile, and no hole hides a stored
   // one.
