@@ -14,6 +14,15 @@ pub spec fn best_tile<T: Owned, n>(store: Store<T, n>, view: View<n>, point: [In
   coarser_tile(store, view.level, point) else finer_tile(store, view.level, point)
 }
 
+// Whether some point of a view shows a tile.
+pub spec fn is_shown<T: Owned, n>(store: Store<T, n>, view: View<n>, tile: Tile<n>) -> Bool {
+  opaque
+
+  any point: [Int; n] {
+    view.area.holds(point) and best_tile(store, view, point) == tile
+  }
+}
+
 // Whether there's a finer tile for every point of a wanted tile that's in view.
 pub spec fn has_complete_set<T: Owned, n>(
   store: Store<T, n>,

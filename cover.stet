@@ -3,7 +3,7 @@
 part proofs/cover
 
 import ./area { Area, times_held }
-import ./best { best_tile, coarser_tile, finer_tile, has_complete_set }
+import ./best { best_tile, coarser_tile, finer_tile, is_shown }
 import ./grid { Grid, Tile, share_coarser_tiles, tiles_nest }
 import ./store { Store }
 
@@ -84,6 +84,23 @@ pub fn cover_view<T: Owned, n>(store: Store<T, n>, view: View<n>) -> Cover<n> {
   }
 
   cover
+}
+
+pub fn add_shown_tiles<T: Owned, n>(edit tiles: Set<Tile<n>>, store: Store<T, n>, view: View<n>) {
+  require store.grid.has_level(view.level)
+
+  claim every tile: Tile<n> {
+    tiles.has(tile) == ((old tiles).has(tile) or is_shown(store, view, tile))
+  }
+
+  cover = cover_view(store, view)
+  prove every tile: Tile<n> {
+    is_shown(store, view, tile) == any piece in cover.pieces { piece.tile == tile }
+  } by {
+    pieces_show_best(cover, store, view, tile)
+  }
+
+  for piece in cover.pieces { tiles.add(piece.tile) }
 }
 
 fn most_useful_first<n>(take missing: List<Missing<n>>, area: Area<n>) -> List<Tile<n>> {

@@ -4,7 +4,8 @@
 pub module
 
 import ./area
-import ./cover { cover_view, lists_missing, shows_best, times_covered }
+import ./best { is_shown }
+import ./cover { add_shown_tiles, cover_view, lists_missing, shows_best, times_covered }
 import ./grid
 import ./store { Store }
 
@@ -22,6 +23,7 @@ pub type Source<n> = cover.Source<n>
 // Holds a value of type T, such as a picture or a texture, for each tile of an n-dimensional grid
 // that has arrived.
 pub type TileMap<T: Owned, n> { store: Store<T, n>, views: Map<Text, View<n>> }
+  claim every _, view in @views { @store.grid.has_level(view.level) }
 
 pub fn TileMap.new(take grid: Grid<n>) -> TileMap<T, n> {
   claim result.size() == 0 and identical(result.grid(), old grid)
@@ -100,6 +102,10 @@ pub fn TileMap.cover(self, view: View<n>) -> Cover<n> fails NoSuchLevel {
 
 // Registers a view, or moves the one that has this name. The tiles that it uses count as needed.
 pub fn TileMap.set_view(edit self, name: Str, view: View<n>) fails NoSuchLevel {
+  claim fails == not @grid().has_level(view.level)
+  claim if succeeds { @view(name) == view } else { identical(self, old self) }
+  claim @differs_only_in_view(old self, name)
+
   @store.grid.check_level(view.level)
   @views[name] = view
 }
@@ -108,14 +114,34 @@ pub fn TileMap.set_view(edit self, name: Str, view: View<n>) fails NoSuchLevel {
 pub fn TileMap.view(self, name: Str) -> View<n>? { @views.get(name) }
 
 // Forgets a view and returns it, or returns none if no view has this name. Its tiles stay stored.
-pub fn TileMap.remove_view(edit self, name: Str) -> ignorable View<n>? { @views.swap_remove(name) }
+pub fn TileMap.remove_view(edit self, name: Str) -> ignorable View<n>? {
+  claim @view(name) is none and result == (old self).view(name)
+  claim @differs_only_in_view(old self, name)
+
+  @views.swap_remove(name)
+}
 
 // Lists the stored tiles that no registered view uses, in no particular order. Any or all of them
 // can be removed without changing those views. Ask again once the tiles or views have changed.
 pub fn TileMap.unneeded(self) -> List<Tile<n>> {
+  claim every tile: Tile<n> {
+    result.has(tile)
+      == (@has(tile) and every _, view in @views { not is_shown(@store, view, tile) })
+  }
+
   var needed = Set<Tile<n>>()
   for _, view in @views {
-    for piece in cover_view(@store, view).pieces { needed.add(piece.tile) }
+    invariant every tile in needed {
+      any _, other in @views { is_shown(@store, other, tile) }
+    }
+
+    invariant every name, other in @views {
+      _rest.has(name) or every tile: Tile<n> {
+        if is_shown(@store, other, tile) { needed.has(tile) }
+      }
+    }
+
+    add_shown_tiles(edit needed, @store, view)
   }
 
   @tiles().filter(tile => not needed.has(tile))
@@ -127,4 +153,9 @@ pub spec fn TileMap.differs_only_at(self, before: TileMap<T, n>, tile: Tile<n>) 
   identical(@grid(), before.grid())
     and identical(@views, before.views)
     and every other: Tile<n> { other == tile or identical(@get(other), before.get(other)) }
+}
+
+pub spec fn TileMap.differs_only_in_view(self, before: TileMap<T, n>, name: Str) -> Bool {
+  identical(@store, before.store)
+    and every other: Text { other == name or @view(other) == before.view(other) }
 }

@@ -45,3 +45,30 @@ proof fn share_coarser_tile<T: Owned, n>(store: Store<T, n>, level: Int, a: [Int
     share_coarser_tile(store, level - 1, a, b)
   }
 }
+
+proof fn pieces_show_best<T: Owned, n>(
+  cover: Cover<n>,
+  store: Store<T, n>,
+  view: View<n>,
+  tile: Tile<n>,
+) {
+  require shows_best(cover.pieces, cover.holes, store, view)
+  require every point: [Int; n] {
+    times_covered(cover.pieces, cover.holes, point) == Int(view.area.holds(point))
+  }
+
+  claim is_shown(store, view, tile) == any piece in cover.pieces { piece.tile == tile }
+
+  prove every point: [Int; n] {
+    if view.area.holds(point) and best_tile(store, view, point) == tile {
+      any piece in cover.pieces { piece.tile == tile }
+    }
+  } by {
+    prove times_covered(cover.pieces, cover.holes, point) == 1
+  }
+
+  prove every piece in cover.pieces { is_shown(store, view, piece.tile) } by {
+    prove times_covered(cover.pieces, cover.holes, piece.area.low) > 0
+    prove view.area.holds(piece.area.low) and best_tile(store, view, piece.area.low) == piece.tile
+  }
+}
