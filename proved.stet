@@ -1,7 +1,54 @@
-// This file is only here for its proofs. Generic code is proved for each number of dimensions that
-// it's used with, so these functions use the package with one, two and three.
+// This file is only here for its proofs, and the package's users can't import it.
 
+part proofs/removal
+
+import ./best { best_tile, coarser_tile, finer_tile, has_complete_set, is_shown }
+import ./cover { is_missing, lists_missing, shows_best, times_covered }
+import ./store { Store }
 import ./tilemap { Cover, Grid, Tile, TileMap, View }
+
+// Removing any of the tiles that are listed as unneeded, in any order, leaves a registered view as
+// it was. This returns the view's covers from before and after.
+fn remove_unneeded<n>(
+  edit map: TileMap<Int, n>,
+  name: Str,
+  chosen: [Tile<n>],
+) -> (Cover<n>, Cover<n>)? {
+  claim succeeds and (result is none) == ((old map).view(name) is none)
+  claim if succeeds and result is some((first, second)) { look_the_same(first, second) }
+
+  view = try map.view(name)
+  first = map.cover(view)
+  unneeded = map.unneeded()
+  prove every tile in unneeded { not is_shown(map.store, view, tile) }
+  for tile in chosen {
+    invariant keeps_shown((old map).store, map.store, view)
+
+    if unneeded.has(tile) { map.remove(tile) }
+  }
+
+  second = map.cover(view)
+  proof covers_agree(first, (old map).store, second, map.store, view)
+  (first, second)
+}
+
+spec fn look_the_same<n>(first: Cover<n>, second: Cover<n>) -> Bool {
+  (every point: [Int; n] {
+    tile_drawn_at(first, point) == tile_drawn_at(second, point)
+      and has_hole_at(first, point) == has_hole_at(second, point)
+  }) and every tile: Tile<n> { first.fetch.has(tile) == second.fetch.has(tile) }
+}
+
+spec fn tile_drawn_at<n>(cover: Cover<n>, point: [Int; n]) -> Tile<n>? {
+  cover.pieces[try cover.pieces.find_where(piece => piece.area.holds(point))].tile
+}
+
+spec fn has_hole_at<n>(cover: Cover<n>, point: [Int; n]) -> Bool {
+  any hole in cover.holes { hole.holds(point) }
+}
+
+// Generic code is proved for each number of dimensions that it's used with, so these use the whole
+// package with one, two and three.
 
 pub fn use_line(grid: Grid<1>, tile: Tile<1>, view: View<1>) { use_all(grid, tile, view) }
 
@@ -12,9 +59,7 @@ pub fn use_volume(grid: Grid<3>, tile: Tile<3>, view: View<3>) { use_all(grid, t
 fn use_all<n>(grid: Grid<n>, tile: Tile<n>, view: View<n>) {
   var map = TileMap<Int, n>(Grid(grid.tile_size, grid.finest_level(), grid.split))
   map.put(tile, 0)
-  map.set_view("view", view)
-  _ = map.cover(View { ..view, area: view.area.overlap(grid.area_of(tile)) })
-  _ = map.unneeded()
+  map.set_view("view", View { ..view, area: view.area.overlap(grid.area_of(tile)) })
+  _ = remove_unneeded(edit map, "view", [tile])
   map.remove_view("view")
-  map.remove(tile)
 }

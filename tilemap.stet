@@ -22,7 +22,7 @@ pub type Source<n> = cover.Source<n>
 
 // Holds a value of type T, such as a picture or a texture, for each tile of an n-dimensional grid
 // that has arrived.
-pub type TileMap<T: Owned, n> { store: Store<T, n>, views: Map<Text, View<n>> }
+pub type TileMap<T: Owned, n> { internal readonly store: Store<T, n>, views: Map<Text, View<n>> }
   claim every _, view in @views { @store.grid.has_level(view.level) }
 
 pub fn TileMap.new(take grid: Grid<n>) -> TileMap<T, n> {
