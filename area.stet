@@ -32,7 +32,7 @@ pub fn Area.overlap<n>(self, other: Area<n>) -> Area<n> {
 // Cuts an area at every multiple of `step` on each axis. The cells come row by row, with the first
 // axis changing fastest.
 pub fn cut<n>(area: Area<n>, step: [Int; n]) -> List<Area<n>> {
-  require every length in step { length > 0 }
+  proved require every length in step { length > 0 }
 
   claim every point: [Int; n] { times_held(result, point) == Int(area.holds(point)) }
   claim every cell in result { is_cut_from(cell, area, step, 0) }

@@ -116,7 +116,9 @@ fn most_useful_first<n>(take missing: List<Missing<n>>, area: Area<n>) -> List<T
 // Ranks how well a borrowed patch stands in for a tile at `level`. It's -1 if there's a hole, a
 // coarser tile's own level, or `level` for finer tiles.
 fn Patch.sharpness<n>(self, level: Int) -> Int {
-  if @holes.is_empty() { min(@pieces[0].tile.level, level) } else { -1 }
+  if not @holes.is_empty() { return -1 }
+  piece = @pieces.first() else panic("a cell is never empty, so it has a piece or a hole")
+  min(piece.tile.level, level)
 }
 
 // Returns twice the distance between the two middles, on the axis where it's greatest.
@@ -155,7 +157,6 @@ fn borrowed_patch<T: Owned, n>(store: Store<T, n>, view: View<n>, cell: Area<n>)
 
 // Fills a cell from the nearest levels that are finer than `level`. Returns none if they show none
 // of it, or if they leave a hole and that isn't allowed.
-// allow(deep-input): Each call goes one level finer, and a grid has at most 63 levels.
 fn finer_patch<T: Owned, n>(
   store: Store<T, n>,
   cell: Area<n>,
@@ -204,7 +205,11 @@ fn finer_patch<T: Owned, n>(
     child = store.grid.tile_at(level + 1, part.low)
     if store.has(child) {
       patch.pieces.push(piece_of(store.grid, child, part))
-    } else if finer_patch(store, part, level + 1, allows_holes) is some(inner) {
+      continue
+    }
+
+    // allow(deep-input): Each call goes one level finer, and a grid has at most 63 levels.
+    if finer_patch(store, part, level + 1, allows_holes) is some(inner) {
       patch.pieces.extend(inner.pieces)
       patch.holes.extend(inner.holes)
     } else if allows_holes {
@@ -248,6 +253,7 @@ fn nearest_coarser<T: Owned, n>(store: Store<T, n>, cell: Area<n>, level: Int) -
 // The cell has to lie in the tile.
 fn piece_of<n>(grid: Grid<n>, tile: Tile<n>, cell: Area<n>) -> Piece<n> {
   require grid.has_level(tile.level)
+  proved require cell.holds(cell.low)
 
   claim result.tile == tile and result.area == cell
 
@@ -255,7 +261,7 @@ fn piece_of<n>(grid: Grid<n>, tile: Tile<n>, cell: Area<n>) -> Piece<n> {
   for axis, length in grid.span(tile.level) {
     // The offsets are taken as integers, since a float can't tell far-off samples apart.
     start = cell.low[axis].floor_mod(length)
-    end = start + (cell.high[axis] - cell.low[axis])
+    end = (cell.high[axis] - 1).floor_mod(length) + 1
     scale = F64(length / grid.tile_size[axis])
     source.low[axis] = F64(start) / scale
     source.high[axis] = F64(end) / scale

@@ -15,8 +15,7 @@ pub type Grid<n> {
   pub readonly split: [Int; n],
   // For each level, the finest level's samples that one tile stretches over.
   spans: List<[Int; n]>,
-}
-  claim every axis in 0..n { @tile_size[axis] > 0 and @split[axis] > 0 }
+} where is_positive(tile_size), is_positive(split), every span in spans { is_positive(span) }
   claim are_spans(@spans, @tile_size, @split)
 
 pub type GridError = empty_tile | bad_split | negative_level | too_many_levels
@@ -55,8 +54,8 @@ pub fn Grid.new<n>(tile_size: [Int; n], finest_level: Int, split: [Int; n] = [2;
       and result.finest_level() == finest_level
   }
 
-  if tile_size.any(size => size < 1) { fail :empty_tile }
-  if split.any(parts => parts < 1) or split.all(parts => parts == 1) { fail :bad_split }
+  if not is_positive(tile_size) { fail :empty_tile }
+  if not is_positive(split) or split.all(parts => parts == 1) { fail :bad_split }
   if finest_level < 0 { fail :negative_level }
 
   var spans: List<[Int; n]> = [tile_size]
@@ -138,8 +137,10 @@ internal fn Grid.parent<n>(self, tile: Tile<n>) -> Tile<n> {
   Tile { level: tile.level - 1, position: divided(tile.position, @split) }
 }
 
+fn is_positive<n>(lengths: [Int; n]) -> Bool { lengths.all(length => length > 0) }
+
 fn divided<n>(point: [Int; n], divisor: [Int; n]) -> [Int; n] {
-  require every length in divisor { length > 0 }
+  require is_positive(divisor)
 
   claim every axis in 0..n { result[axis] == point[axis].floor_div(divisor[axis]) }
 

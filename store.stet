@@ -63,7 +63,8 @@ fn count_in_ancestors<n>(
     }
 
     ancestor = grid.parent(ancestor)
-    count = (counts.get(ancestor) else 0) + change
+    count = (counts.get(ancestor) else 0).checked_add(change)
+      else panic("a count is at most the number of stored tiles")
     if count == 0 { counts.swap_remove(ancestor) } else { counts[ancestor] = count }
   }
 }

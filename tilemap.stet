@@ -3,6 +3,8 @@
 
 pub module
 
+must only panic explicitly
+
 import ./area
 import ./best { is_shown }
 import ./cover { add_shown_tiles, cover_view, lists_missing, shows_best, times_covered }
