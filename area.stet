@@ -40,6 +40,7 @@ pub fn cut<n>(area: Area<n>, step: [Int; n]) -> List<Area<n>> {
   if area.is_empty() { return [] }
   var cells: List<Area<n>> = [area]
   for axis in reverse 0..n {
+    // After each axis, the cells still hold every point of the area once.
     invariant every point: [Int; n] { times_held(cells, point) == Int(area.holds(point)) }
     invariant every cell in cells { is_cut_from(cell, area, step, axis) }
 

@@ -56,7 +56,6 @@ fn count_in_ancestors<n>(
   var ancestor = tile
   while ancestor.level > 0 {
     decreases ancestor.level
-    invariant if has_no_zeros(old counts) { has_no_zeros(counts) }
     invariant every outer: Tile<n> {
       count_for(counts, outer) + (if grid.is_inside(ancestor, outer) { change } else { 0 })
         == count_for(old counts, outer) + (if grid.is_inside(tile, outer) { change } else { 0 })

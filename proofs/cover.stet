@@ -59,16 +59,7 @@ proof fn pieces_show_best<T: Owned, n>(
 
   claim is_shown(store, view, tile) == any piece in cover.pieces { piece.tile == tile }
 
-  prove every point: [Int; n] {
-    if view.area.holds(point) and best_tile(store, view, point) == tile {
-      any piece in cover.pieces { piece.tile == tile }
-    }
-  } by {
-    prove times_covered(cover.pieces, cover.holes, point) == 1
-  }
-
   prove every piece in cover.pieces { is_shown(store, view, piece.tile) } by {
     prove times_covered(cover.pieces, cover.holes, piece.area.low) > 0
-    prove view.area.holds(piece.area.low) and best_tile(store, view, piece.area.low) == piece.tile
   }
 }

@@ -1,11 +1,5 @@
 part of grid
 
-proof fn same_quotient(a: Int, b: Int, step: Int) {
-  require step > 0
-
-  claim (a.floor_div(step) == b.floor_div(step)) == (0 <= a - (b - b.floor_mod(step)) < step)
-}
-
 proof fn divide_twice(a: Int, first: Int, second: Int) {
   require first > 0, second > 0
 
@@ -27,8 +21,6 @@ proof fn cut_gives_cells<n>(grid: Grid<n>, cell: Area<n>, area: Area<n>, level: 
         == (0
           <= point[axis] - (cell.low[axis] - cell.low[axis].floor_mod(grid.spans[level][axis]))
           < grid.spans[level][axis])
-    } by {
-      same_quotient(point[axis], cell.low[axis], grid.spans[level][axis])
     }
   }
 }

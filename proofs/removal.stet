@@ -58,8 +58,6 @@ proof fn shown_tile_stays<n>(
   require keeps_shown(before, after, view), view.area.holds(point)
 
   claim if best_tile(before, view, point) is some(tile) { after.has(tile) }
-
-  if best_tile(before, view, point) is some(tile) { prove is_shown(before, view, tile) }
 }
 
 // A complete set is all shown, so it stays. Removing tiles can't complete one that has a gap.
@@ -108,9 +106,6 @@ proof fn best_tile_stays<n>(
     finer_tile_stays(before, after, view.level, point)
   } else {
     coarser_tile_stays(before, after, view.level, point)
-    if coarser_tile(before, view.level, point) is none {
-      finer_tile_stays(before, after, view.level, point)
-    }
   }
 }
 
@@ -123,17 +118,6 @@ proof fn missing_tile_stays<n>(
   require keeps_shown(before, after, view)
 
   claim is_missing(after, view, tile) == is_missing(before, view, tile)
-
-  prove every point: [Int; n] {
-    if tile.level == view.level
-        and view.area.holds(point)
-        and before.grid.lies_in(point, tile)
-        and before.has(tile) {
-      after.has(tile)
-    }
-  } by {
-    shown_tile_stays(before, after, view, point)
-  }
 }
 
 spec fn is_cover_of<n>(cover: Cover<n>, store: Store<Int, n>, view: View<n>) -> Bool {
@@ -156,8 +140,6 @@ proof fn cover_shows_best<n>(
     == if view.area.holds(point) { best_tile(store, view, point) } else { none }
   claim has_hole_at(cover, point)
     == (view.area.holds(point) and best_tile(store, view, point) is none)
-
-  prove times_covered(cover.pieces, cover.holes, point) == Int(view.area.holds(point))
 }
 
 proof fn covers_agree<n>(
