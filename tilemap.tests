@@ -66,3 +66,13 @@ test "a view that's refused leaves the old one registered" {
   expect map.set_view("main", view_of(0, 16, 4)) fails NoSuchLevel { .. }
   expect map.view("main") == view_of(0, 16, 1) and map.view("other") is none
 }
+
+unique type Texture { id: Int }
+
+test "a value that can't be copied is handed back when it's replaced or removed" {
+  var map = TileMap<Texture, 1>(Grid([4], 3))
+  expect map.put(at(0, 0), Texture { id: 1 }) is none
+  expect map.put(at(0, 0), Texture { id: 2 })?.id == 1
+  expect map.unneeded() == [at(0, 0)]
+  expect map.remove(at(0, 0))?.id == 2
+}

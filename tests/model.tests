@@ -169,3 +169,7 @@ test "a plane agrees with the model" (seed: u64) {
 test "a volume with an axis that doesn't divide agrees with the model" (seed: u64) {
   compare(World { tile_size: [1, 1, 2], split: [2, 3, 1], finest_level: 2 }, 4, seed)
 }
+
+test "four dimensions agree with the model" (seed: u64) {
+  compare(World { tile_size: [1, 1, 1, 1], split: [2, 2, 2, 2], finest_level: 2 }, 2, seed)
+}
