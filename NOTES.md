@@ -13,3 +13,11 @@
 5. I'm told to fetch just the tiles that my area lacks at my level, once each.
 6. Removing tiles that are listed as unneeded never changes a registered view, and every tile that no view uses is listed.
 7. A stored tile stays as I stored it until I replace or remove it.
+
+## Other rules
+- An area whose `high` isn't above its `low` on some axis is empty, and its cover has no pieces, holes or tiles to fetch.
+- A piece never crosses the edge of a tile at the wanted level, so one coarser tile can appear in several pieces. The same goes for holes.
+- A view above the finest level is refused, and not rounded down to it.
+- With no view registered, every stored tile is unneeded. Nothing is ever removed unless the caller removes it.
+- A grid is refused if a tile has no samples, if a split is below 1 or no axis divides, if the finest level is negative, or if a tile at level 0 would span more samples than an Int can count.
+- `area_of` fails with `TooFarOut` for a tile with an edge beyond the range of an Int. Such a tile can still be stored, fetched and drawn.
