@@ -48,6 +48,11 @@ TooFarOut is Shown {
 // Makes a grid with the levels from 0 to `finest_level`.
 pub fn Grid.new<n>(tile_size: [Int; n], finest_level: Int, split: [Int; n] = [2; n]) -> Grid<n>
     fails GridError {
+  claim match grid_problem(tile_size, finest_level, split) {
+    some(problem) => fails error and error == problem
+    none => succeeds
+  }
+
   claim if succeeds {
     result.tile_size == tile_size
       and result.split == split
@@ -61,6 +66,13 @@ pub fn Grid.new<n>(tile_size: [Int; n], finest_level: Int, split: [Int; n] = [2;
   var spans: List<[Int; n]> = [tile_size]
   for added in 0..finest_level {
     invariant spans.size == added + 1 and are_spans(spans, tile_size, split)
+    invariant every axis in 0..n { spans[0][axis] == tile_size[axis] * split[axis].power(added) }
+
+    prove every axis in 0..n {
+      spans[0][axis] * split[axis] <= tile_size[axis] * split[axis].power(finest_level)
+    } by {
+      power_grows_with_exponent(split[axis], added, finest_level)
+    }
 
     var span = spans[0]
     for axis in 0..n {
@@ -150,6 +162,20 @@ fn divided<n>(point: [Int; n], divisor: [Int; n]) -> [Int; n] {
 }
 
 // The claims are written in terms of these definitions.
+
+// The first thing that's wrong with a grid, or none if it's valid.
+pub spec fn grid_problem<n>(tile_size: [Int; n], finest_level: Int, split: [Int; n]) -> GridError? {
+  if any length in tile_size { length < 1 } { return :empty_tile }
+  if (any parts in split { parts < 1 }) or every parts in split { parts < 2 } { return :bad_split }
+  if finest_level < 0 { return :negative_level }
+  if any axis in 0..n {
+    tile_size[axis] * split[axis].power(finest_level) > Int.max_value()
+  } {
+    return :too_many_levels
+  }
+
+  none
+}
 
 // Whether the last span is a tile's size, and each of the others divides into the next.
 spec fn are_spans<n>(spans: [[Int; n]], tile_size: [Int; n], split: [Int; n]) -> Bool {

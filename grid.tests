@@ -25,6 +25,18 @@ test "there can be as many levels as an Int has room for" {
   expect Grid([1], each(63, Int.max_value())) fails :too_many_levels
 }
 
+test "a volume can be as deep as its longest axis allows" {
+  finest_level = each(0, 3, 20, 36)
+  expect Grid([64, 7, 61], finest_level, split: [2, 1, 3]).finest_level() == finest_level
+  expect Grid([64, 7, 62], 36, split: [2, 1, 3]) fails :too_many_levels
+}
+
+test "a tile may span exactly as many samples as an Int can count" {
+  seventh = Int.max_value() / 7
+  expect Grid([1, seventh], 1, split: [1, 7]).span(0) == [1, Int.max_value()]
+  expect Grid([1, seventh + 1], 1, split: [1, 7]) fails :too_many_levels
+}
+
 test "a tile that isn't on the grid has no area" {
   grid = Grid([4], 2)
   level = each(-1, 3)
