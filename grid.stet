@@ -87,7 +87,11 @@ pub fn Grid.new<n>(tile_size: [Int; n], finest_level: Int, split: [Int; n] = [2;
 
 pub fn Grid.finest_level<n>(self) -> Int { @spans.size - 1 }
 
-pub fn Grid.has_level<n>(self, level: Int) -> Bool { 0 <= level < @spans.size }
+pub fn Grid.has_level<n>(self, level: Int) -> Bool {
+  claim result == (0 <= level <= @finest_level())
+
+  0 <= level < @spans.size
+}
 
 internal fn Grid.check_level<n>(self, level: Int) fails NoSuchLevel {
   if not @has_level(level) { fail NoSuchLevel { level, finest_level: @finest_level() } }
@@ -95,6 +99,18 @@ internal fn Grid.check_level<n>(self, level: Int) fails NoSuchLevel {
 
 // Returns the samples of the finest level that a tile stretches over.
 pub fn Grid.area_of<n>(self, tile: Tile<n>) -> Area<n> fails NoSuchLevel | TooFarOut {
+  claim if not @has_level(tile.level) {
+    fails NoSuchLevel { level, finest_level }
+      and level == tile.level
+      and finest_level == @finest_level()
+  } else if @is_too_far_out(tile) {
+    fails TooFarOut {}
+  } else {
+    succeeds and every axis in 0..n {
+      result.low[axis] == @low_edge(tile, axis) and result.high[axis] == @high_edge(tile, axis)
+    }
+  }
+
   claim if succeeds {
     every point: [Int; n] {
       result.holds(point) == (@tile_over(tile.level, point) == tile)
@@ -108,12 +124,16 @@ pub fn Grid.area_of<n>(self, tile: Tile<n>) -> Area<n> fails NoSuchLevel | TooFa
     bounds.high[axis] = bounds.low[axis].checked_add(length) else fail TooFarOut {}
   }
 
+  proof lies_between_edges(self, tile)
   bounds
 }
 
 internal fn Grid.span<n>(self, level: Int) -> [Int; n] {
   require @has_level(level)
 
+  claim every axis in 0..n { result[axis] == @tile_size[axis] * @scale(level, axis) }
+
+  proof spans_are_scaled(self, level)
   @spans[level]
 }
 
@@ -187,6 +207,33 @@ spec fn are_spans<n>(spans: [[Int; n]], tile_size: [Int; n], split: [Int; n]) ->
     and every level in 1..spans.size {
       every axis in 0..n { spans[level - 1][axis] == spans[level][axis] * split[axis] }
     }
+}
+
+// The finest level's samples in one sample of a level, along an axis.
+pub spec fn Grid.scale<n>(self, level: Int, axis: Int) -> Int {
+  require 0 <= axis < n
+  claim result >= 1
+
+  @split[axis].power(@finest_level() - level)
+}
+
+// Where a tile begins and ends along an axis, even if that's beyond the range of an Int.
+pub spec fn Grid.low_edge<n>(self, tile: Tile<n>, axis: Int) -> Int {
+  require 0 <= axis < n
+
+  tile.position[axis] * (@tile_size[axis] * @scale(tile.level, axis))
+}
+
+pub spec fn Grid.high_edge<n>(self, tile: Tile<n>, axis: Int) -> Int {
+  require 0 <= axis < n
+
+  @low_edge(tile, axis) + @tile_size[axis] * @scale(tile.level, axis)
+}
+
+pub spec fn Grid.is_too_far_out<n>(self, tile: Tile<n>) -> Bool {
+  any axis in 0..n {
+    @low_edge(tile, axis) < Int.min_value() or @high_edge(tile, axis) > Int.max_value()
+  }
 }
 
 // The tile that a point lies in at a level, which `area_of` is proved to agree with.

@@ -45,6 +45,15 @@ test "a tile that isn't on the grid has no area" {
   expect grid.area_of(Tile { level: 2, position: [position] }) fails TooFarOut {}
 }
 
+test "the outermost tiles that fit in an Int have areas" {
+  grid = Grid([7, 4], 0)
+  (low, high) = (Int.min_value(), Int.max_value())
+  expect grid.area_of(Tile { level: 0, position: [high / 7 - 1, low / 4] })
+    == Area { low: [high - 7, low], high: [high, low + 4] }
+  position = each([high / 7, 0], [0, low / 4 - 1])
+  expect grid.area_of(Tile { level: 0, position }) fails TooFarOut {}
+}
+
 test "a point lies in its tile, and in that tile's parent" (x: i32, y: i32) {
   grid = Grid([5, 3], 4, split: [2, 3])
   point = [Int(x), Int(y)]

@@ -6,6 +6,42 @@ proof fn divide_twice(a: Int, first: Int, second: Int) {
   claim a.floor_div(first).floor_div(second) == a.floor_div(first * second)
 }
 
+proof fn spans_are_scaled<n>(grid: Grid<n>, level: Int) {
+  require grid.has_level(level)
+  decreases grid.finest_level() - level
+
+  claim every axis in 0..n {
+    grid.spans[level][axis] == grid.tile_size[axis] * grid.scale(level, axis)
+  }
+
+  if level < grid.finest_level() { spans_are_scaled(grid, level + 1) }
+}
+
+proof fn quotient_is_between(a: Int, divisor: Int, quotient: Int) {
+  require divisor > 0
+
+  claim (a.floor_div(divisor) == quotient) == (0 <= a - quotient * divisor < divisor)
+}
+
+// A tile has just the points between its edges.
+pub proof fn lies_between_edges<n>(grid: Grid<n>, tile: Tile<n>) {
+  require grid.has_level(tile.level)
+
+  claim every point: [Int; n] {
+    grid.lies_in(point, tile) == every axis in 0..n {
+      grid.low_edge(tile, axis) <= point[axis] < grid.high_edge(tile, axis)
+    }
+  } by {
+    spans_are_scaled(grid, tile.level)
+    prove every axis in 0..n {
+      (point[axis].floor_div(grid.spans[tile.level][axis]) == tile.position[axis])
+        == (grid.low_edge(tile, axis) <= point[axis] < grid.high_edge(tile, axis))
+    } by {
+      quotient_is_between(point[axis], grid.spans[tile.level][axis], tile.position[axis])
+    }
+  }
+}
+
 proof fn cut_gives_cells<n>(grid: Grid<n>, cell: Area<n>, area: Area<n>, level: Int) {
   require grid.has_level(level), is_cut_from(cell, area, grid.spans[level], 0)
 
