@@ -263,8 +263,11 @@ fn piece_of<n>(grid: Grid<n>, tile: Tile<n>, cell: Area<n>) -> Piece<n> {
     start = cell.low[axis].floor_mod(length)
     end = (cell.high[axis] - 1).floor_mod(length) + 1
     scale = F64(length / grid.tile_size[axis])
-    source.low[axis] = F64(start) / scale
-    source.high[axis] = F64(end) / scale
+
+    // An offset above 2^53 is rounded, which could take it just past the tile's edge.
+    edge = F64(grid.tile_size[axis])
+    source.low[axis] = min(F64(start) / scale, edge)
+    source.high[axis] = min(F64(end) / scale, edge)
   }
 
   Piece { tile, source, area: cell }

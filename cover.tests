@@ -56,6 +56,21 @@ test "a source is exact at both ends of the range of an Int" {
     == [Source { low: [3.5], high: [3.875] }]
 }
 
+test "a street borrows from the right spot of the world's overview" {
+  store = store_of(Grid([256, 256], 22), [Tile { level: 0, position: [0, 0] }])
+  area = Area { low: [3 << 28, 1 << 20], high: [(3 << 28) + 256, (1 << 20) + 128] }
+  expect cover_view(store, View { area, level: 22 }).pieces.map(piece => piece.source)
+    == [Source { low: [192.0, 0.25], high: [192.0 + 1.0 / 16_384.0, 0.25 + 1.0 / 32_768.0] }]
+}
+
+test "rounding never takes a source past the edge of its tile" {
+  // In floats, 255 * 3^31 divided by 3^31 is 255.00000000000003.
+  grid = Grid([255], 31, split: [3])
+  end = grid.area_of(at(0, 0)).high[0]
+  cover = cover_view(store_of(grid, [at(0, 0)]), View { area: line(0, end), level: 0 })
+  expect cover.pieces.map(piece => piece.source) == [Source { low: [0.0], high: [255.0] }]
+}
+
 test "a complete set of finer tiles beats a coarser one, and may mix levels" {
   cover = cover_line([at(0, 0), at(2, 0), at(3, 0), at(3, 2), at(3, 3)], line(0, 16), 1)
   expect drawn(cover) == [(at(2, 0), line(0, 8)), (at(3, 2), line(8, 12)), (at(3, 3), line(12, 16))]
