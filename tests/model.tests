@@ -8,6 +8,8 @@ data World<n> {
   tile_size: [Int; n],
   split: [Int; n],
   finest_level: Int,
+  // Tiles and views are drawn from around this point.
+  center: [Int; n] = [0; n],
   stored: Map<Tile<n>, Int> = Map(),
 }
 
@@ -21,6 +23,13 @@ fn World.tile_over<n>(self, point: [Int; n], level: Int) -> Tile<n> {
   }
 
   Tile { level, position }
+}
+
+// Where a coordinate is in a tile's own samples. Rounding mustn't take it out of the tile.
+fn World.in_tile<n>(self, tile: Tile<n>, axis: Int, at: Int) -> F64 {
+  scale = @scale(tile.level, axis)
+  corner = i128(tile.position[axis]) * @tile_size[axis] * scale
+  min(F64(at - corner) / F64(scale), F64(@tile_size[axis]))
 }
 
 // The stored tiles over a point, from the coarsest to the finest.
@@ -79,10 +88,8 @@ fn check_cover<n>(world: World<n>, view: View<n>, cover: Cover<n>) {
 
   for piece in cover.pieces {
     for axis in 0..n {
-      scale = world.scale(piece.tile.level, axis)
-      corner = piece.tile.position[axis] * world.tile_size[axis] * scale
-      expect piece.source.low[axis] == F64(piece.area.low[axis] - corner) / F64(scale)
-      expect piece.source.high[axis] == F64(piece.area.high[axis] - corner) / F64(scale)
+      expect piece.source.low[axis] == world.in_tile(piece.tile, axis, piece.area.low[axis])
+      expect piece.source.high[axis] == world.in_tile(piece.tile, axis, piece.area.high[axis])
     }
   }
 
@@ -110,15 +117,15 @@ fn check_unneeded<n>(
   }
 }
 
-// Returns a point within `reach` of the origin, so that tiles and views often overlap.
-fn near_origin<n>(edit rng: random.Rng, reach: Int) -> [Int; n] {
-  var point = [0; n]
-  for axis in 0..n { point[axis] = rng.below(2 * reach) - reach }
+// Returns a point within `reach` of the center, so that tiles and views often overlap.
+fn near<n>(edit rng: random.Rng, center: [Int; n], reach: Int) -> [Int; n] {
+  var point = center
+  for axis in 0..n { point[axis] += rng.below(2 * reach) - reach }
   point
 }
 
 fn random_view<n>(edit rng: random.Rng, world: World<n>, reach: Int) -> View<n> {
-  low = near_origin<n>(edit rng, reach)
+  low = near(edit rng, world.center, reach)
   var high = low
   for axis in 0..n { high[axis] += rng.below(reach + 2) }
   View { area: Area { low, high }, level: rng.below(world.finest_level + 1) }
@@ -128,7 +135,7 @@ fn compare<n>(empty: World<n>, reach: Int, seed: u64) {
   var world = copy empty, views = Map<Text, View<n>>(), rng = random.new(seed)
   var map = TileMap<Int, n>(Grid(world.tile_size, world.finest_level, world.split))
   for step in 0..40 {
-    tile = world.tile_over(near_origin<n>(edit rng, reach), rng.below(world.finest_level + 1))
+    tile = world.tile_over(near(edit rng, world.center, reach), rng.below(world.finest_level + 1))
     name = "view {rng.below(3)}"
     view = random_view(edit rng, world, reach)
     match rng.below(10) {
@@ -172,4 +179,57 @@ test "a volume with an axis that doesn't divide agrees with the model" (seed: u6
 
 test "four dimensions agree with the model" (seed: u64) {
   compare(World { tile_size: [1, 1, 1, 1], split: [2, 2, 2, 2], finest_level: 2 }, 2, seed)
+}
+
+test "a street map agrees with the model" (seed: u64, x: i32, y: i32) {
+  center = [Int(x), Int(y)]
+  compare(World { tile_size: [256, 256], split: [2, 2], finest_level: 22, center }, 3, seed)
+}
+
+// Returns a grid of any shape, with up to as many levels as an Int has room for.
+fn random_world<n>(edit rng: random.Rng, reach: Int) -> World<n> {
+  var world = World { tile_size: [1; n], split: [1; n], finest_level: 0 }
+  for axis in 0..n {
+    world.tile_size[axis] = [1, 2, 3, 5, 255][rng.below(5)]
+    world.split[axis] = [1, 2, 2, 3, 10][rng.below(5)]
+  }
+
+  if world.split == [1; n] { world.split[rng.below(n)] = 2 }
+  for _ in 0..rng.below(70) {
+    if has_room_for_level(world) { world.finest_level += 1 }
+  }
+
+  // The center is anywhere, where two tiles meet, or at either end of the range of an Int.
+  (lowest, highest) = (Int.min_value() + reach, Int.max_value() - 2 * reach)
+  for axis in 0..n {
+    anywhere = rng.below(highest) - rng.below(highest)
+    span = world.tile_size[axis] * world.scale(rng.below(world.finest_level + 1), axis)
+    edge = anywhere / span * span
+    world.center[axis] = [anywhere, edge, edge, edge, lowest, highest][rng.below(6)]
+  }
+
+  world
+}
+
+fn has_room_for_level<n>(world: World<n>) -> Bool {
+  every axis in 0..n {
+    i128(world.tile_size[axis]) * world.scale(0, axis) * world.split[axis] <= Int.max_value()
+  }
+}
+
+fn compare_any_grid<n>(reach: Int, seed: u64) {
+  var rng = random.new(seed)
+  compare(random_world<n>(edit rng, reach), reach, seed)
+}
+
+test "any line agrees with the model, however deep and far out" (seed: u64) {
+  compare_any_grid<1>(12, seed)
+}
+
+test "any plane agrees with the model, however deep and far out" (seed: u64) {
+  compare_any_grid<2>(3, seed)
+}
+
+test "any volume agrees with the model, however deep and far out" (seed: u64) {
+  compare_any_grid<3>(2, seed)
 }
