@@ -4,7 +4,7 @@ part proofs/cover
 
 import ./area { Area, times_held }
 import ./best { best_tile, coarser_tile, finer_tile, is_shown }
-import ./grid { Grid, Tile, share_coarser_tiles, tiles_nest }
+import ./grid { Grid, Tile, lies_between_edges, share_coarser_tiles, tiles_nest }
 import ./store { Store }
 
 // An area to show, and the level that's wanted for it.
@@ -40,6 +40,7 @@ pub fn cover_view<T: Owned, n>(store: Store<T, n>, view: View<n>) -> Cover<n> {
   }
 
   claim shows_best(result.pieces, result.holes, store, view)
+  claim have_right_sources(result.pieces, store.grid)
   claim lists_missing(result.fetch, store, view)
 
   var cover = Cover<n> {}, missing = List<Missing<n>>()
@@ -50,6 +51,7 @@ pub fn cover_view<T: Owned, n>(store: Store<T, n>, view: View<n>) -> Cover<n> {
     }
 
     invariant shows_best(cover.pieces, cover.holes, store, view)
+    invariant have_right_sources(cover.pieces, store.grid)
     invariant every gap in missing { is_missing(store, view, gap.tile) }
     invariant every earlier in cells[..done] {
       store.has(store.grid.tile_over(view.level, earlier.low))
@@ -143,6 +145,7 @@ fn borrowed_patch<T: Owned, n>(store: Store<T, n>, view: View<n>, cell: Area<n>)
   }
 
   claim shows_best(result.pieces, result.holes, store, view)
+  claim have_right_sources(result.pieces, store.grid)
 
   coarser = nearest_coarser(store, cell, view.level)
   if finer_patch(store, cell, view.level, allows_holes: coarser is none) is some(patch) {
@@ -171,6 +174,7 @@ fn finer_patch<T: Owned, n>(
   claim match result {
     some(patch) => (allows_holes or patch.holes.is_empty())
       and shows_finer(patch.pieces, patch.holes, store, level)
+      and have_right_sources(patch.pieces, store.grid)
       and every point: [Int; n] {
         times_covered(patch.pieces, patch.holes, point) == Int(cell.holds(point))
       }
@@ -198,6 +202,7 @@ fn finer_patch<T: Owned, n>(
   for done, part in parts {
     invariant allows_holes or patch.holes.is_empty()
     invariant shows_finer(patch.pieces, patch.holes, store, level)
+    invariant have_right_sources(patch.pieces, store.grid)
     invariant every point: [Int; n] {
       times_covered(patch.pieces, patch.holes, point) == times_held(parts[..done], point)
     }
@@ -250,13 +255,18 @@ fn nearest_coarser<T: Owned, n>(store: Store<T, n>, cell: Area<n>, level: Int) -
   none
 }
 
-// The cell has to lie in the tile.
 fn piece_of<n>(grid: Grid<n>, tile: Tile<n>, cell: Area<n>) -> Piece<n> {
   require grid.has_level(tile.level)
   proved require cell.holds(cell.low)
+  proved require every point: [Int; n] {
+    if cell.holds(point) { grid.lies_in(point, tile) }
+  }
 
   claim result.tile == tile and result.area == cell
+  claim has_right_source(result, grid)
+  claim result.source.fits_in(grid.tile_size)
 
+  proof offsets_are_remainders(grid, tile, cell)
   var source = Source { low: [0.0; n], high: [0.0; n] }
   for axis, length in grid.span(tile.level) {
     // The offsets are taken as integers, since a float can't tell far-off samples apart.
@@ -268,6 +278,7 @@ fn piece_of<n>(grid: Grid<n>, tile: Tile<n>, cell: Area<n>) -> Piece<n> {
     edge = F64(grid.tile_size[axis])
     source.low[axis] = min(F64(start) / scale, edge)
     source.high[axis] = min(F64(end) / scale, edge)
+    proof rounding_keeps_order(start, end, length / grid.tile_size[axis], grid.tile_size[axis])
   }
 
   Piece { tile, source, area: cell }
@@ -296,6 +307,40 @@ pub spec fn shows_best<T: Owned, n>(
         if hole.holds(point) { best_tile(store, view, point) is none }
       }
     }
+}
+
+pub spec fn have_right_sources<n>(pieces: [Piece<n>], grid: Grid<n>) -> Bool {
+  every piece in pieces {
+    has_right_source(piece, grid) and piece.source.fits_in(grid.tile_size)
+  }
+}
+
+// Whether a piece's source is its area, counted in its tile's own samples.
+pub spec fn has_right_source<n>(piece: Piece<n>, grid: Grid<n>) -> Bool {
+  opaque
+
+  every axis in 0..n {
+    is_same_spot(piece.source.low[axis], piece.area.low[axis], grid, piece.tile, axis)
+      and is_same_spot(piece.source.high[axis], piece.area.high[axis], grid, piece.tile, axis)
+  }
+}
+
+// Whether `in_tile` is the coordinate `at` in a tile's own samples, rounded but still in the tile.
+spec fn is_same_spot<n>(in_tile: F64, at: Int, grid: Grid<n>, tile: Tile<n>, axis: Int) -> Bool {
+  require 0 <= axis < n
+
+  offset = at - grid.low_edge(tile, axis)
+  scale = grid.scale(tile.level, axis)
+  0 <= offset <= Int.max_value()
+    and scale <= Int.max_value()
+    and identical(in_tile, min(F64(offset) / F64(scale), F64(grid.tile_size[axis])))
+}
+
+// Whether a source can be read from a tile, so it isn't outside it, backward or a NaN.
+pub spec fn Source.fits_in<n>(self, tile_size: [Int; n]) -> Bool {
+  opaque
+
+  every axis in 0..n { 0.0 <= @low[axis] <= @high[axis] <= F64(tile_size[axis]) }
 }
 
 pub spec fn lists_missing<T: Owned, n>(

@@ -7,7 +7,9 @@ must only panic explicitly
 
 import ./area
 import ./best { is_shown }
-import ./cover { add_shown_tiles, cover_view, lists_missing, shows_best, times_covered }
+import ./cover {
+  add_shown_tiles, cover_view, have_right_sources, lists_missing, shows_best, times_covered,
+}
 import ./grid
 import ./store { Store }
 
@@ -76,6 +78,7 @@ pub fn TileMap.cover(self, view: View<n>) -> Cover<n> fails NoSuchLevel {
   }
 
   claim if succeeds { shows_best(result.pieces, result.holes, @store, view) }
+  claim if succeeds { have_right_sources(result.pieces, @grid()) }
   claim if succeeds { lists_missing(result.fetch, @store, view) }
 
   // Whatever the ranking, no piece shows a missing or misplaced tile, and no hole hides a stored
@@ -96,6 +99,11 @@ pub fn TileMap.cover(self, view: View<n>) -> Cover<n> fails NoSuchLevel {
         }
       }
     }
+  }
+
+  // However it's rounded, a source can be read from its tile.
+  claim if succeeds {
+    every piece in result.pieces { piece.source.fits_in(@grid().tile_size) }
   }
 
   @store.grid.check_level(view.level)
