@@ -111,9 +111,29 @@ test "holes are fetched first, then blurry tiles, then those with finer stand-in
   expect cover.fetch == [at(2, 1), at(2, 4), at(2, 3), at(2, 2)]
 }
 
+test "a tile that would fill just part of a hole is fetched first too" {
+  cover = cover_line([at(3, 7), at(0, 1)], line(24, 48), 2)
+  expect cover.holes == [line(24, 28)]
+  expect cover.fetch == [at(2, 3), at(2, 4), at(2, 5)]
+}
+
 test "among equals, the middle is fetched first" {
   area = Area { low: [0, 0], high: [20, 20] }
   fetch = cover_view(store_of(Grid([4, 4], 0), []), View { area, level: 0 }).fetch
   rings = fetch.map(tile => max((tile.position[0] - 2).abs(), (tile.position[1] - 2).abs()))
   expect rings.size == 25 and rings.is_sorted()
+}
+
+test "a volume is fetched from the middle along each of its axes" {
+  axis = each(0..3)
+  var area = Area { low: [0, 0, 0], high: [4, 4, 4] }
+  area.high[axis] = 20
+  fetch = cover_view(store_of(Grid([4, 4, 4], 0), []), View { area, level: 0 }).fetch
+  expect fetch.map(tile => (tile.position[axis] - 2).abs()) == [0, 1, 1, 2, 2]
+}
+
+test "the middle of the longest line is found without overflow" {
+  area = line(Int.min_value(), Int.max_value())
+  cover = cover_view(store_of(Grid([3 << 61], 0), []), View { area, level: 0 })
+  expect cover.fetch == [at(0, -1), at(0, 0), at(0, -2), at(0, 1)]
 }

@@ -96,6 +96,28 @@ fn check_cover<n>(world: World<n>, view: View<n>, cover: Cover<n>) {
   touched = points(view.area).map(point => world.tile_over(point, view.level))
   missing = Set.of(touched.filter(tile => not world.stored.has(tile)))
   expect Set.of(cover.fetch) == missing and cover.fetch.size == missing.size
+  expect cover.fetch.map(tile => fetch_rank(world, view, shown, tile)).is_sorted()
+}
+
+// A missing tile's place in the queue goes by the worst that's shown for it, and then by how far
+// its part of the view is from the middle.
+fn fetch_rank<n>(
+  world: World<n>,
+  view: View<n>,
+  shown: Map<[Int; n], Tile<n>?>,
+  tile: Tile<n>,
+) -> (Int, Int) {
+  inside = points(view.area).filter(point => world.tile_over(point, view.level) == tile)
+  var sharpness = view.level, distance = 0
+  for point in inside { sharpness = min(sharpness, shown[point]?.level else -1) }
+  for axis in 0..n {
+    // A part is in the middle if there's as much of the view before it as after it.
+    before = inside[0][axis] - view.area.low[axis]
+    after = view.area.high[axis] - 1 - inside[inside.size - 1][axis]
+    distance = max(distance, (before - after).abs())
+  }
+
+  (sharpness, distance)
 }
 
 fn check_unneeded<n>(
