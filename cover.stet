@@ -42,6 +42,7 @@ pub fn cover_view<T: Owned, n>(store: Store<T, n>, view: View<n>) -> Cover<n> {
   claim shows_best(result.pieces, result.holes, store, view)
   claim have_right_sources(result.pieces, store.grid)
   claim lists_missing(result.fetch, store, view)
+  claim result.fetch.all_distinct(tile => tile)
 
   var cover = Cover<n> {}, missing = List<Missing<n>>()
   cells = store.grid.cells(view.area, view.level)
@@ -53,6 +54,11 @@ pub fn cover_view<T: Owned, n>(store: Store<T, n>, view: View<n>) -> Cover<n> {
     invariant shows_best(cover.pieces, cover.holes, store, view)
     invariant have_right_sources(cover.pieces, store.grid)
     invariant every gap in missing { is_missing(store, view, gap.tile) }
+    invariant missing.all_distinct(gap => gap.tile)
+    invariant every gap in missing {
+      any earlier in cells[..done] { gap.tile == store.grid.tile_over(view.level, earlier.low) }
+    }
+
     invariant every earlier in cells[..done] {
       store.has(store.grid.tile_over(view.level, earlier.low))
         or any gap in missing { gap.tile == store.grid.tile_over(view.level, earlier.low) }
@@ -110,6 +116,8 @@ fn most_useful_first<n>(take missing: List<Missing<n>>, area: Area<n>) -> List<T
   claim every tile in result {
     any gap in old missing { gap.tile == tile }
   }
+
+  claim if (old missing).all_distinct(gap => gap.tile) { result.all_distinct(tile => tile) }
 
   missing.sort_by(gap => (gap.sharpness, distance_from_middle(gap.cell, area)))
   missing.map(gap => gap.tile)

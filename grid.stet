@@ -151,12 +151,14 @@ internal fn Grid.cells<n>(self, area: Area<n>, level: Int) -> List<Area<n>> {
 
   claim every point: [Int; n] { times_held(result, point) == Int(area.holds(point)) }
   claim every cell in result { @is_cell(cell, area, level) }
+  claim result.all_distinct(cell => @tile_over(level, cell.low))
 
   cells = cut(area, @spans[level])
   prove every cell in cells { @is_cell(cell, area, level) } by {
     cut_gives_cells(self, cell, area, level)
   }
 
+  proof cells_have_own_tiles(self, cells, area, level)
   cells
 }
 

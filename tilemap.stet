@@ -80,6 +80,7 @@ pub fn TileMap.cover(self, view: View<n>) -> Cover<n> fails NoSuchLevel {
   claim if succeeds { shows_best(result.pieces, result.holes, @store, view) }
   claim if succeeds { have_right_sources(result.pieces, @grid()) }
   claim if succeeds { lists_missing(result.fetch, @store, view) }
+  claim if succeeds { result.fetch.all_distinct(tile => tile) }
 
   // Whatever the ranking, no piece shows a missing or misplaced tile, and no hole hides a stored
   // one.

@@ -61,6 +61,21 @@ proof fn cut_gives_cells<n>(grid: Grid<n>, cell: Area<n>, area: Area<n>, level: 
   }
 }
 
+// Two cells of one tile would hold the same points.
+proof fn cells_have_own_tiles<n>(grid: Grid<n>, cells: [Area<n>], area: Area<n>, level: Int) {
+  require grid.has_level(level), every cell in cells { grid.is_cell(cell, area, level) }
+  require every point: [Int; n] { times_held(cells, point) <= 1 }
+
+  claim cells.all_distinct(cell => grid.tile_over(level, cell.low))
+
+  prove every i in 0..cells.size {
+    every j in 0..i { not cells[j].holds(cells[i].low) }
+  } by {
+    prove times_held(cells[..i], cells[i].low) + times_held(cells[i..], cells[i].low) <= 1
+    prove times_held(cells[i..], cells[i].low) >= 1
+  }
+}
+
 proof fn tiles_nest_once<n>(grid: Grid<n>, level: Int, point: [Int; n]) {
   require level > 0, grid.has_level(level)
 
