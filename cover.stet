@@ -6,6 +6,7 @@ import ./area { Area, times_held }
 import ./best { best_tile, coarser_tile, finer_tile, is_shown }
 import ./grid { Grid, Tile, lies_between_edges, share_coarser_tiles, tiles_nest }
 import ./store { Store }
+import ./urgency { is_blurrier, is_most_urgent_first, may_precede, off_center, sharpness_at }
 
 // An area to show, and the level that's wanted for it.
 pub data View<n> { area: Area<n>, level: Int }
@@ -43,6 +44,7 @@ pub fn cover_view<T: Owned, n>(store: Store<T, n>, view: View<n>) -> Cover<n> {
   claim have_right_sources(result.pieces, store.grid)
   claim lists_missing(result.fetch, store, view)
   claim result.fetch.all_distinct(tile => tile)
+  claim is_most_urgent_first(result.fetch, store, view)
 
   var cover = Cover<n> {}, missing = List<Missing<n>>()
   cells = store.grid.cells(view.area, view.level)
@@ -54,6 +56,7 @@ pub fn cover_view<T: Owned, n>(store: Store<T, n>, view: View<n>) -> Cover<n> {
     invariant shows_best(cover.pieces, cover.holes, store, view)
     invariant have_right_sources(cover.pieces, store.grid)
     invariant every gap in missing { is_missing(store, view, gap.tile) }
+    invariant every gap in missing { is_ranked_right(gap, store, view) }
     invariant missing.all_distinct(gap => gap.tile)
     invariant every gap in missing {
       any earlier in cells[..done] { gap.tile == store.grid.tile_over(view.level, earlier.low) }
@@ -71,8 +74,18 @@ pub fn cover_view<T: Owned, n>(store: Store<T, n>, view: View<n>) -> Cover<n> {
       patch = borrowed_patch(store, view, cell)
       cover.pieces.extend(patch.pieces)
       cover.holes.extend(patch.holes)
-      missing.push(Missing { tile: wanted, sharpness: patch.sharpness(view.level), cell })
+      gap = Missing { tile: wanted, sharpness: patch.sharpness(view.level), cell }
+      proof patch_ranks_right(gap, patch, store, view)
+      missing.push(gap)
     }
+  }
+
+  prove every first in missing {
+    every second in missing {
+      if is_in_order(first, second, view.area) { may_precede(store, view, first.tile, second.tile) }
+    }
+  } by {
+    ranks_give_order(first, second, store, view)
   }
 
   cover.fetch = most_useful_first(missing, view.area)
@@ -118,6 +131,15 @@ fn most_useful_first<n>(take missing: List<Missing<n>>, area: Area<n>) -> List<T
   }
 
   claim if (old missing).all_distinct(gap => gap.tile) { result.all_distinct(tile => tile) }
+  claim every later in 0..result.size {
+    every earlier in 0..later {
+      any first in old missing {
+        first.tile == result[earlier] and any second in old missing {
+          second.tile == result[later] and is_in_order(first, second, area)
+        }
+      }
+    }
+  }
 
   missing.sort_by(gap => (gap.sharpness, distance_from_middle(gap.cell, area)))
   missing.map(gap => gap.tile)
@@ -299,6 +321,7 @@ pub spec fn times_covered<n>(pieces: [Piece<n>], holes: [Area<n>], point: [Int; 
 }
 
 // Whether each point of a piece has that piece's tile as its best, and no point of a hole has any.
+// No piece or hole is empty.
 pub spec fn shows_best<T: Owned, n>(
   pieces: [Piece<n>],
   holes: [Area<n>],
@@ -311,7 +334,7 @@ pub spec fn shows_best<T: Owned, n>(
     }
   })
     and every hole in holes {
-      every point: [Int; n] {
+      hole.holds(hole.low) and every point: [Int; n] {
         if hole.holds(point) { best_tile(store, view, point) is none }
       }
     }

@@ -151,11 +151,16 @@ internal fn Grid.cells<n>(self, area: Area<n>, level: Int) -> List<Area<n>> {
 
   claim every point: [Int; n] { times_held(result, point) == Int(area.holds(point)) }
   claim every cell in result { @is_cell(cell, area, level) }
+  claim every cell in result { @is_clipped(cell, area, @tile_over(level, cell.low)) }
   claim result.all_distinct(cell => @tile_over(level, cell.low))
 
   cells = cut(area, @spans[level])
   prove every cell in cells { @is_cell(cell, area, level) } by {
     cut_gives_cells(self, cell, area, level)
+  }
+
+  prove every cell in cells { @is_clipped(cell, area, @tile_over(level, cell.low)) } by {
+    cut_clips_tiles(self, cell, area, level)
   }
 
   proof cells_have_own_tiles(self, cells, area, level)
@@ -274,5 +279,15 @@ pub spec fn Grid.is_cell<n>(self, cell: Area<n>, area: Area<n>, level: Int) -> B
   @has_level(level) and cell.holds(cell.low) and every point: [Int; n] {
     cell.holds(point)
       == (area.holds(point) and @tile_over(level, point) == @tile_over(level, cell.low))
+  }
+}
+
+// Whether a cell has a tile's edges, apart from those that are outside an area.
+pub spec fn Grid.is_clipped<n>(self, cell: Area<n>, area: Area<n>, tile: Tile<n>) -> Bool {
+  opaque
+
+  every axis in 0..n {
+    cell.low[axis] == max(area.low[axis], @low_edge(tile, axis))
+      and cell.high[axis] == min(area.high[axis], @high_edge(tile, axis))
   }
 }

@@ -12,6 +12,7 @@ import ./cover {
 }
 import ./grid
 import ./store { Store }
+import ./urgency { is_most_urgent_first }
 
 pub type Area<n> = area.Area<n>
 pub type Tile<n> = grid.Tile<n>
@@ -81,6 +82,7 @@ pub fn TileMap.cover(self, view: View<n>) -> Cover<n> fails NoSuchLevel {
   claim if succeeds { have_right_sources(result.pieces, @grid()) }
   claim if succeeds { lists_missing(result.fetch, @store, view) }
   claim if succeeds { result.fetch.all_distinct(tile => tile) }
+  claim if succeeds { is_most_urgent_first(result.fetch, @store, view) }
 
   // Whatever the ranking, no piece shows a missing or misplaced tile, and no hole hides a stored
   // one.

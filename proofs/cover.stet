@@ -18,7 +18,7 @@ spec fn shows_finer<T: Owned, n>(
     piece.area.holds(piece.area.low) and every point: [Int; n] {
       if piece.area.holds(point) { finer_tile(store, level, point) == piece.tile }
     }
-  }) and every hole in holes { lacks_all_finer(store, hole, level) }
+  }) and every hole in holes { hole.holds(hole.low) and lacks_all_finer(store, hole, level) }
 }
 
 spec fn lacks_all_finer<T: Owned, n>(store: Store<T, n>, cell: Area<n>, level: Int) -> Bool {
@@ -107,4 +107,86 @@ proof fn rounding_keeps_order(start: Int, end: Int, scale: Int, size: Int) {
     <= min(F64(start) / F64(scale), F64(size))
     <= min(F64(end) / F64(scale), F64(size))
     <= F64(size)
+}
+
+// Whether a missing tile's cell and sharpness say what the rule for fetching does.
+spec fn is_ranked_right<T: Owned, n>(gap: Missing<n>, store: Store<T, n>, view: View<n>) -> Bool {
+  opaque
+
+  distance_from_middle(gap.cell, view.area) == off_center(store.grid, view, gap.tile)
+    and (any point: [Int; n] {
+      view.area.holds(point)
+        and store.grid.lies_in(point, gap.tile)
+        and sharpness_at(store, view, point) == gap.sharpness
+    })
+    and every point: [Int; n] {
+      if view.area.holds(point) and store.grid.lies_in(point, gap.tile) {
+        sharpness_at(store, view, point) >= gap.sharpness
+      }
+    }
+}
+
+spec fn is_in_order<n>(first: Missing<n>, second: Missing<n>, area: Area<n>) -> Bool {
+  first.sharpness < second.sharpness
+    or (first.sharpness == second.sharpness
+      and distance_from_middle(first.cell, area) <= distance_from_middle(second.cell, area))
+}
+
+proof fn ranks_give_order<T: Owned, n>(
+  first: Missing<n>,
+  second: Missing<n>,
+  store: Store<T, n>,
+  view: View<n>,
+) {
+  require is_ranked_right(first, store, view), is_ranked_right(second, store, view)
+  require is_in_order(first, second, view.area)
+
+  claim may_precede(store, view, first.tile, second.tile)
+
+  prove is_blurrier(store, view, first.tile, second.tile) == (first.sharpness < second.sharpness)
+  prove not is_blurrier(store, view, second.tile, first.tile)
+}
+
+proof fn patch_ranks_right<T: Owned, n>(
+  gap: Missing<n>,
+  patch: Patch<n>,
+  store: Store<T, n>,
+  view: View<n>,
+) {
+  require store.grid.is_cell(gap.cell, view.area, view.level)
+  require gap.tile == store.grid.tile_over(view.level, gap.cell.low), not store.has(gap.tile)
+  require store.grid.is_clipped(gap.cell, view.area, gap.tile)
+  require shows_best(patch.pieces, patch.holes, store, view)
+  require every point: [Int; n] {
+    times_covered(patch.pieces, patch.holes, point) == Int(gap.cell.holds(point))
+  }
+
+  require gap.sharpness
+    == if patch.holes.is_empty() and patch.pieces.size > 0 {
+      min(patch.pieces[0].tile.level, view.level)
+    } else {
+      -1
+    }
+
+  claim is_ranked_right(gap, store, view)
+
+  prove distance_from_middle(gap.cell, view.area) == off_center(store.grid, view, gap.tile)
+  prove times_covered(patch.pieces, patch.holes, gap.cell.low) == 1
+
+  if patch.holes.is_empty() {
+    spot = patch.pieces[0].area.low
+    prove times_covered(patch.pieces, patch.holes, spot) > 0
+    prove sharpness_at(store, view, spot) == gap.sharpness
+    prove every point: [Int; n] {
+      if gap.cell.holds(point) { sharpness_at(store, view, point) == gap.sharpness }
+    } by {
+      prove times_covered(patch.pieces, patch.holes, point) == 1
+      prove best_tile(store, view, point) is not none
+      share_coarser_tile(store, view.level, point, spot)
+    }
+  } else {
+    spot = patch.holes[0].low
+    prove times_covered(patch.pieces, patch.holes, spot) > 0
+    prove sharpness_at(store, view, spot) == gap.sharpness
+  }
 }

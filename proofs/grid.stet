@@ -61,6 +61,18 @@ proof fn cut_gives_cells<n>(grid: Grid<n>, cell: Area<n>, area: Area<n>, level: 
   }
 }
 
+proof fn cut_clips_tiles<n>(grid: Grid<n>, cell: Area<n>, area: Area<n>, level: Int) {
+  require grid.has_level(level), is_cut_from(cell, area, grid.spans[level], 0)
+
+  claim grid.is_clipped(cell, area, grid.tile_over(level, cell.low))
+
+  spans_are_scaled(grid, level)
+  prove every axis in 0..n {
+    grid.low_edge(grid.tile_over(level, cell.low), axis)
+      == cell.low[axis] - cell.low[axis].floor_mod(grid.spans[level][axis])
+  }
+}
+
 // Two cells of one tile would hold the same points.
 proof fn cells_have_own_tiles<n>(grid: Grid<n>, cells: [Area<n>], area: Area<n>, level: Int) {
   require grid.has_level(level), every cell in cells { grid.is_cell(cell, area, level) }
