@@ -42,6 +42,7 @@ pub fn cover_view<T: Owned, n>(store: Store<T, n>, view: View<n>) -> Cover<n> {
 
   claim shows_best(result.pieces, result.holes, store, view)
   claim have_right_sources(result.pieces, store.grid)
+  claim stay_in_tiles(result.pieces, result.holes, store.grid, view.level)
   claim lists_missing(result.fetch, store, view)
   claim result.fetch.all_distinct(tile => tile)
   claim is_most_urgent_first(result.fetch, store, view)
@@ -55,6 +56,7 @@ pub fn cover_view<T: Owned, n>(store: Store<T, n>, view: View<n>) -> Cover<n> {
 
     invariant shows_best(cover.pieces, cover.holes, store, view)
     invariant have_right_sources(cover.pieces, store.grid)
+    invariant stay_in_tiles(cover.pieces, cover.holes, store.grid, view.level)
     invariant every gap in missing { is_missing(store, view, gap.tile) }
     invariant every gap in missing { is_ranked_right(gap, store, view) }
     invariant missing.all_distinct(gap => gap.tile)
@@ -72,6 +74,7 @@ pub fn cover_view<T: Owned, n>(store: Store<T, n>, view: View<n>) -> Cover<n> {
       cover.pieces.push(piece_of(store.grid, wanted, cell))
     } else {
       patch = borrowed_patch(store, view, cell)
+      proof patch_stays_in_tile(patch, cell, store.grid, view.level)
       cover.pieces.extend(patch.pieces)
       cover.holes.extend(patch.holes)
       gap = Missing { tile: wanted, sharpness: patch.sharpness(view.level), cell }
@@ -338,6 +341,25 @@ pub spec fn shows_best<T: Owned, n>(
         if hole.holds(point) { best_tile(store, view, point) is none }
       }
     }
+}
+
+// Whether no piece or hole crosses the edge of a tile at a level.
+pub spec fn stay_in_tiles<n>(
+  pieces: [Piece<n>],
+  holes: [Area<n>],
+  grid: Grid<n>,
+  level: Int,
+) -> Bool {
+  (every piece in pieces { is_in_one_tile(grid, piece.area, level) })
+    and every hole in holes { is_in_one_tile(grid, hole, level) }
+}
+
+spec fn is_in_one_tile<n>(grid: Grid<n>, cell: Area<n>, level: Int) -> Bool {
+  grid.has_level(level) and cell.holds(cell.low) and every point: [Int; n] {
+    if cell.holds(point) {
+      grid.tile_over(level, point) == grid.tile_over(level, cell.low)
+    }
+  }
 }
 
 pub spec fn have_right_sources<n>(pieces: [Piece<n>], grid: Grid<n>) -> Bool {

@@ -8,7 +8,8 @@ must only panic explicitly
 import ./area
 import ./best { is_shown }
 import ./cover {
-  add_shown_tiles, cover_view, have_right_sources, lists_missing, shows_best, times_covered,
+  add_shown_tiles, cover_view, have_right_sources, lists_missing, shows_best, stay_in_tiles,
+  times_covered,
 }
 import ./grid
 import ./store { Store }
@@ -80,6 +81,10 @@ pub fn TileMap.cover(self, view: View<n>) -> Cover<n> fails NoSuchLevel {
 
   claim if succeeds { shows_best(result.pieces, result.holes, @store, view) }
   claim if succeeds { have_right_sources(result.pieces, @grid()) }
+  claim if succeeds {
+    stay_in_tiles(result.pieces, result.holes, @grid(), view.level)
+  }
+
   claim if succeeds { lists_missing(result.fetch, @store, view) }
   claim if succeeds { result.fetch.all_distinct(tile => tile) }
   claim if succeeds { is_most_urgent_first(result.fetch, @store, view) }

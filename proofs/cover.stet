@@ -1,13 +1,5 @@
 part of cover
 
-spec fn is_in_one_tile<n>(grid: Grid<n>, cell: Area<n>, level: Int) -> Bool {
-  grid.has_level(level) and cell.holds(cell.low) and every point: [Int; n] {
-    if cell.holds(point) {
-      grid.tile_over(level, point) == grid.tile_over(level, cell.low)
-    }
-  }
-}
-
 spec fn shows_finer<T: Owned, n>(
   pieces: [Piece<n>],
   holes: [Area<n>],
@@ -188,5 +180,27 @@ proof fn patch_ranks_right<T: Owned, n>(
     spot = patch.holes[0].low
     prove times_covered(patch.pieces, patch.holes, spot) > 0
     prove sharpness_at(store, view, spot) == gap.sharpness
+  }
+}
+
+proof fn patch_stays_in_tile<n>(patch: Patch<n>, cell: Area<n>, grid: Grid<n>, level: Int) {
+  require is_in_one_tile(grid, cell, level)
+  require every piece in patch.pieces { piece.area.holds(piece.area.low) }
+  require every hole in patch.holes { hole.holds(hole.low) }
+  require every point: [Int; n] {
+    times_covered(patch.pieces, patch.holes, point) == Int(cell.holds(point))
+  }
+
+  claim stay_in_tiles(patch.pieces, patch.holes, grid, level)
+
+  prove every point: [Int; n] {
+    (every piece in patch.pieces {
+      if piece.area.holds(point) { cell.holds(point) }
+    })
+      and every hole in patch.holes {
+        if hole.holds(point) { cell.holds(point) }
+      }
+  } by {
+    prove times_covered(patch.pieces, patch.holes, point) == Int(cell.holds(point))
   }
 }

@@ -80,7 +80,7 @@ fn check_cover<n>(world: World<n>, view: View<n>, cover: Cover<n>) {
   var shown = Map<[Int; n], Tile<n>?>()
   for (area, tile) in cover.pieces.map(piece => (piece.area, some(piece.tile)))
       + cover.holes.map(hole => (hole, none)) {
-    expect not points(area).is_empty()
+    expect Set.of(points(area).map(point => world.tile_over(point, view.level))).size == 1
     for point in points(area) { expect shown.put(point, tile) is none }
   }
 
