@@ -64,3 +64,14 @@ test "a point lies in its tile, and in that tile's parent" (x: i32, y: i32) {
     expect grid.parent(tile) == grid.tile_at(level - 1, point)
   }
 }
+
+test "a refusal says what's wrong" {
+  expect "{GridError.empty_tile}" == "a tile needs at least one sample along each axis"
+  expect "{GridError.bad_split}" == "a split must be at least 1 on each axis, and at least 2 on one"
+  expect "{GridError.negative_level}" == "the finest level can't be negative"
+  expect "{GridError.too_many_levels}"
+    == "a tile at level 0 would span more samples than an Int can count"
+  expect "{NoSuchLevel { level: 7, finest_level: 3 }}"
+    == "there's no level 7, since levels go from 0 to 3"
+  expect "{TooFarOut {}}" == "an edge of the tile is beyond the range of an Int"
+}

@@ -62,4 +62,5 @@ fn use_all<n>(grid: Grid<n>, tile: Tile<n>, view: View<n>) {
   map.set_view("view", View { ..view, area: view.area.overlap(grid.area_of(tile)) })
   _ = remove_unneeded(edit map, "view", [tile])
   map.remove_view("view")
+  _ = (map.size(), map.has(tile))
 }

@@ -33,6 +33,8 @@ pub type TileMap<T: Owned, n> { internal readonly store: Store<T, n>, views: Map
 
 pub fn TileMap.new(take grid: Grid<n>) -> TileMap<T, n> {
   claim result.size() == 0 and identical(result.grid(), old grid)
+  claim every tile: Tile<n> { result.get(tile) is none }
+  claim every name: Text { result.view(name) is none }
 
   TileMap { store: Store(grid), views: Map() }
 }
@@ -40,12 +42,25 @@ pub fn TileMap.new(take grid: Grid<n>) -> TileMap<T, n> {
 pub fn TileMap.grid(self) -> read Grid<n> { @store.grid }
 
 // Returns the number of stored tiles.
-pub fn TileMap.size(self) -> Size { @store.values.size }
+pub fn TileMap.size(self) -> Size {
+  claim result == @tiles().size
+
+  @store.values.size
+}
 
 // Returns the stored tiles, in no particular order.
-pub fn TileMap.tiles(self) -> List<Tile<n>> { @store.values.keys() }
+pub fn TileMap.tiles(self) -> List<Tile<n>> {
+  claim every tile: Tile<n> { result.has(tile) == @has(tile) }
+  claim result.all_distinct(tile => tile)
 
-pub fn TileMap.has(self, tile: Tile<n>) -> Bool { @store.has(tile) }
+  @store.values.keys()
+}
+
+pub fn TileMap.has(self, tile: Tile<n>) -> Bool {
+  claim result == (@get(tile) is not none)
+
+  @store.has(tile)
+}
 
 pub fn TileMap.get(self, tile: Tile<n>) -> read T? { @store.values.get(tile) }
 
@@ -72,6 +87,7 @@ pub fn TileMap.remove(edit self, tile: Tile<n>) -> ignorable T? {
 
 // Returns which part of which tile to use for each piece of a view, and the tiles worth fetching.
 pub fn TileMap.cover(self, view: View<n>) -> Cover<n> fails NoSuchLevel {
+  claim terminates
   claim fails == not @grid().has_level(view.level)
   claim if succeeds {
     every point: [Int; n] {
@@ -146,6 +162,9 @@ pub fn TileMap.unneeded(self) -> List<Tile<n>> {
     result.has(tile)
       == (@has(tile) and every _, view in @views { not is_shown(@store, view, tile) })
   }
+
+  claim result.all_distinct(tile => tile)
+  claim terminates
 
   var needed = Set<Tile<n>>()
   for _, view in @views {

@@ -129,6 +129,8 @@ fn check_unneeded<n>(
   used = Set.of(views.values().flat_map(view => world.best(view).values().filter_map(tile => tile)))
   var unneeded = map.unneeded()
   expect Set.of(unneeded) == Set.of(world.stored.keys()).difference(used)
+  expect unneeded.size == world.stored.size - used.size
+  expect Set.of(map.tiles()) == Set.of(world.stored.keys()) and map.tiles().size == map.size()
 
   // Any of them can go, in any order.
   rng.shuffle(edit unneeded)
