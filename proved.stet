@@ -48,13 +48,15 @@ spec fn has_hole_at<n>(cover: Cover<n>, point: [Int; n]) -> Bool {
 }
 
 // Generic code is proved for each number of dimensions that it's used with, so these use the whole
-// package with one, two and three.
+// package with one to four.
 
 pub fn use_line(grid: Grid<1>, tile: Tile<1>, view: View<1>) { use_all(grid, tile, view) }
 
 pub fn use_plane(grid: Grid<2>, tile: Tile<2>, view: View<2>) { use_all(grid, tile, view) }
 
 pub fn use_volume(grid: Grid<3>, tile: Tile<3>, view: View<3>) { use_all(grid, tile, view) }
+
+pub fn use_moving_volume(grid: Grid<4>, tile: Tile<4>, view: View<4>) { use_all(grid, tile, view) }
 
 fn use_all<n>(grid: Grid<n>, tile: Tile<n>, view: View<n>) {
   var map = TileMap<Int, n>(Grid(grid.tile_size, grid.finest_level(), grid.split))
