@@ -1,0 +1,24 @@
+#!/bin/sh
+# Runs the benchmark's million tiles through the built package, and checks its answers.
+set -eu
+
+work=$(mktemp -d)
+trap 'rm -rf "$work"' EXIT
+stet build bench/main.stet -o "$work/bench"
+"$work/bench" > "$work/timed"
+sed 's/ in [^ ]*$//' "$work/timed" > "$work/answers"
+
+# The map has an overview and 1024 by 1024 tiles of level 20. A screen touches 15 by 9 tiles of its
+# level, 16 by 9 once it's panned, or 31 by 17 of the next. At level 10, one of those 135 has the
+# million inside it.
+diff - "$work/answers" <<END
+tiles stored: $((1024 * 1024 + 1))
+pieces from the wanted level: $((16 * 9))
+pieces from a coarser level: $((16 * 9))
+pieces from a finer level: $((31 * 17))
+pieces from 10 levels finer: $((1024 * 1024 + 15 * 9 - 1))
+pieces past incomplete finer ones: $((16 * 9))
+tiles to fetch: $((2048 * 2048))
+unneeded tiles: $((1024 * 1024 + 1 - 15 * 9))
+tiles left after removing them: $((15 * 9))
+END
