@@ -54,10 +54,12 @@ pub fn cover_view<T: Owned, n>(store: Store<T, n>, view: View<n>) -> Cover<n> {
       times_covered(cover.pieces, cover.holes, point) == times_held(cells[..done], point)
     }
 
+    // Each cell is settled by itself, so what's been found so far already keeps the rules.
     invariant shows_best(cover.pieces, cover.holes, store, view)
-    invariant have_right_sources(cover.pieces, store.grid)
-    invariant stay_in_tiles(cover.pieces, cover.holes, store.grid, view.level)
-    invariant every gap in missing { is_missing(store, view, gap.tile) }
+      and have_right_sources(cover.pieces, store.grid)
+      and stay_in_tiles(cover.pieces, cover.holes, store.grid, view.level)
+      and every gap in missing { is_missing(store, view, gap.tile) }
+
     invariant every gap in missing { is_ranked_right(gap, store, view) }
     invariant missing.all_distinct(gap => gap.tile)
     invariant every gap in missing {
@@ -92,10 +94,6 @@ pub fn cover_view<T: Owned, n>(store: Store<T, n>, view: View<n>) -> Cover<n> {
   }
 
   cover.fetch = most_useful_first(missing, view.area)
-  prove every cell in cells {
-    store.has(store.grid.tile_over(view.level, cell.low))
-      or cover.fetch.has(store.grid.tile_over(view.level, cell.low))
-  }
 
   prove every point: [Int; n] {
     if view.area.holds(point) {
@@ -103,7 +101,6 @@ pub fn cover_view<T: Owned, n>(store: Store<T, n>, view: View<n>) -> Cover<n> {
         or cover.fetch.has(store.grid.tile_over(view.level, point))
     }
   } by {
-    prove times_held(cells, point) == 1
     prove any cell in cells { cell.holds(point) }
   }
 

@@ -65,7 +65,6 @@ pub fn Grid.new<n>(tile_size: [Int; n], finest_level: Int, split: [Int; n] = [2;
 
   var spans: List<[Int; n]> = [tile_size]
   for added in 0..finest_level {
-    invariant spans.size == added + 1 and are_spans(spans, tile_size, split)
     invariant every axis in 0..n { spans[0][axis] == tile_size[axis] * split[axis].power(added) }
 
     prove every axis in 0..n {

@@ -65,12 +65,6 @@ spec fn last_point<n>(cell: Area<n>) -> [Int; n] {
   last
 }
 
-proof fn remainder_is_offset(a: Int, divisor: Int, quotient: Int) {
-  require 0 <= a - quotient * divisor < divisor
-
-  claim a.floor_mod(divisor) == a - quotient * divisor
-}
-
 // A cell's first and last samples are in its tile, so their remainders count from that tile's edge.
 proof fn offsets_are_remainders<n>(grid: Grid<n>, tile: Tile<n>, cell: Area<n>) {
   require grid.has_level(tile.level), cell.holds(cell.low)
@@ -85,9 +79,6 @@ proof fn offsets_are_remainders<n>(grid: Grid<n>, tile: Tile<n>, cell: Area<n>) 
   } by {
     lies_between_edges(grid, tile)
     prove grid.lies_in(cell.low, tile) and grid.lies_in(last_point(cell), tile)
-    length = grid.tile_size[axis] * grid.scale(tile.level, axis)
-    remainder_is_offset(cell.low[axis], length, tile.position[axis])
-    remainder_is_offset(cell.high[axis] - 1, length, tile.position[axis])
   }
 }
 
@@ -134,9 +125,6 @@ proof fn ranks_give_order<T: Owned, n>(
   require is_in_order(first, second, view.area)
 
   claim may_precede(store, view, first.tile, second.tile)
-
-  prove is_blurrier(store, view, first.tile, second.tile) == (first.sharpness < second.sharpness)
-  prove not is_blurrier(store, view, second.tile, first.tile)
 }
 
 proof fn patch_ranks_right<T: Owned, n>(
@@ -163,7 +151,6 @@ proof fn patch_ranks_right<T: Owned, n>(
   claim is_ranked_right(gap, store, view)
 
   prove distance_from_middle(gap.cell, view.area) == off_center(store.grid, view, gap.tile)
-  prove times_covered(patch.pieces, patch.holes, gap.cell.low) == 1
 
   if patch.holes.is_empty() {
     spot = patch.pieces[0].area.low
@@ -172,8 +159,6 @@ proof fn patch_ranks_right<T: Owned, n>(
     prove every point: [Int; n] {
       if gap.cell.holds(point) { sharpness_at(store, view, point) == gap.sharpness }
     } by {
-      prove times_covered(patch.pieces, patch.holes, point) == 1
-      prove best_tile(store, view, point) is not none
       share_coarser_tile(store, view.level, point, spot)
     }
   } else {
@@ -200,7 +185,5 @@ proof fn patch_stays_in_tile<n>(patch: Patch<n>, cell: Area<n>, grid: Grid<n>, l
       and every hole in patch.holes {
         if hole.holds(point) { cell.holds(point) }
       }
-  } by {
-    prove times_covered(patch.pieces, patch.holes, point) == Int(cell.holds(point))
   }
 }

@@ -17,12 +17,6 @@ proof fn spans_are_scaled<n>(grid: Grid<n>, level: Int) {
   if level < grid.finest_level() { spans_are_scaled(grid, level + 1) }
 }
 
-proof fn quotient_is_between(a: Int, divisor: Int, quotient: Int) {
-  require divisor > 0
-
-  claim (a.floor_div(divisor) == quotient) == (0 <= a - quotient * divisor < divisor)
-}
-
 // A tile has just the points between its edges.
 pub proof fn lies_between_edges<n>(grid: Grid<n>, tile: Tile<n>) {
   require grid.has_level(tile.level)
@@ -36,8 +30,6 @@ pub proof fn lies_between_edges<n>(grid: Grid<n>, tile: Tile<n>) {
     prove every axis in 0..n {
       (point[axis].floor_div(grid.spans[tile.level][axis]) == tile.position[axis])
         == (grid.low_edge(tile, axis) <= point[axis] < grid.high_edge(tile, axis))
-    } by {
-      quotient_is_between(point[axis], grid.spans[tile.level][axis], tile.position[axis])
     }
   }
 }
@@ -79,13 +71,6 @@ proof fn cells_have_own_tiles<n>(grid: Grid<n>, cells: [Area<n>], area: Area<n>,
   require every point: [Int; n] { times_held(cells, point) <= 1 }
 
   claim cells.all_distinct(cell => grid.tile_over(level, cell.low))
-
-  prove every i in 0..cells.size {
-    every j in 0..i { not cells[j].holds(cells[i].low) }
-  } by {
-    prove times_held(cells[..i], cells[i].low) + times_held(cells[i..], cells[i].low) <= 1
-    prove times_held(cells[i..], cells[i].low) >= 1
-  }
 }
 
 proof fn tiles_nest_once<n>(grid: Grid<n>, level: Int, point: [Int; n]) {

@@ -101,6 +101,8 @@ proof fn best_tile_stays<n>(
   shown_tile_stays(before, after, view, point)
   wanted = before.grid.tile_over(view.level, point)
   if before.has(wanted) { return }
+
+  // The choice between finer and coarser tiles goes the same way as before.
   completeness_stays(before, after, view, wanted)
   if has_complete_set(before, view, wanted) {
     finer_tile_stays(before, after, view.level, point)
