@@ -10,13 +10,15 @@
 2. I see the best tile: the one at my level, or else a complete set of finer ones, or else the nearest coarser one.
 3. A piece only names a tile that I've stored, and the part of it that really lies there.
 4. I never get a hole where a stored tile has something to show.
-5. I'm told to fetch just the tiles that my area lacks at my level, once each.
+5. I'm told to fetch just the tiles that my area lacks at my level, once each, and the most useful first.
 6. Removing tiles that are listed as unneeded never changes a registered view, and every tile that no view uses is listed.
 7. A stored tile stays as I stored it until I replace or remove it.
 
 ## Other rules
 - An area whose `high` isn't above its `low` on some axis is empty, and its cover has no pieces, holes or tiles to fetch.
 - A piece never crosses the edge of a tile at the wanted level, so one coarser tile can appear in several pieces. The same goes for holes.
+- A `source` is rounded to floats, but never past its tile's edge. In a tile that spans more than about 2^52 samples, a small piece's `source` may have no width.
+- In `fetch`, a tile is as blurry as the worst that's shown for it, so one that would fill any part of a hole comes first. Its distance from the middle is that of its part of the area, on the axis where that's greatest.
 - A view above the finest level is refused, and not rounded down to it.
 - With no view registered, every stored tile is unneeded. Nothing is ever removed unless the caller removes it.
 - A grid is refused if a tile has no samples, if a split is below 1 or no axis divides, if the finest level is negative, or if a tile at level 0 would span more samples than an Int can count.

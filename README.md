@@ -78,19 +78,21 @@ A coarse tile is unneeded once better ones hide it. To keep an overview as a fal
 | Listing four million tiles to fetch | 1.5 s, and 1 GB |
 
 ## What's proved
-These are proved for every grid in one, two and three dimensions, with Int as the stored value.
-- Every point of the requested area is in exactly one piece or hole, and no other point is in any.
+These are proved for every grid in one to four dimensions, with Int as the stored value. The proofs don't reach more dimensions, and other stored types are covered by a few examples.
+- Every point of the requested area is in exactly one piece or hole, and no other point is in any. No piece or hole is empty, or crosses the edge of a tile at the wanted level.
 - Each point gets the tile that the list above gives it (best.stet).
 - A piece's tile is stored, and lies over all of the piece's area. No stored tile, at any level, lies over any of a hole.
-- `fetch` has just the tiles of the wanted level that the area touches and that aren't stored.
-- `unneeded` lists just the stored tiles that no registered view draws. After any of them are removed, each point of a registered view has the same tile or is still a hole, and the same tiles are to be fetched (proved.stet).
-- Storing or removing a tile, or setting or removing a view, changes no other tile or view.
-- No index is out of range, no sum overflows and nothing is divided by zero.
+- A piece's `source` is its area's offset from the tile's corner, divided in floats by the size of one of that tile's samples, and cut off at the tile's edge. It's never outside the tile, backward or a NaN. It isn't proved to have any width, which rounding can take away in a tile that spans more than about 2^52 samples.
+- `fetch` has just the tiles of the wanted level that the area touches and that aren't stored, once each, in the order given above (urgency.stet). Nothing is promised of tiles that are equally blurry and equally central.
+- `unneeded` lists just the stored tiles that no registered view draws, once each. After any of them are removed, each point of a registered view has the same tile or is still a hole, and the same tiles are to be fetched (proved.stet).
+- A new map has no tiles or views. Storing or removing a tile, or setting or removing a view, changes no other tile or view. `get`, `has`, `tiles` and `size` agree with each other.
+- Every valid grid is accepted, and any other is refused with the right reason. A tile or a view is refused for its level just when the grid lacks that level.
+- `area_of` returns just the samples that lie in a tile, unless an edge is beyond the range of an Int, and then it fails with `TooFarOut`.
+- No index is out of range, no sum overflows and nothing is divided by zero. `cover` and `unneeded` come to an end, though nothing is proved about their time or memory.
 
-These are only tested, by examples and against a sample-by-sample model in one to four dimensions:
-- A piece's `source`.
-- The order of `fetch` (by examples alone), and that it has no tile twice.
-- That removing unneeded tiles also keeps the shapes and order of the pieces and holes.
-- Which grids are refused, and which tiles `area_of` refuses (by examples alone).
+These are only tested:
+- That removing unneeded tiles also keeps the shapes and order of the pieces and holes, and the order of ties in `fetch`. That's tested by examples, and while the package is compared with a sample-by-sample model (tests/model.tests). The model also checks covers and unneeded tiles, on small grids in one to four dimensions, and in one to three on grids as deep and as far out as an Int allows.
+- The words of each refusal, and the numbers in a `NoSuchLevel` from a map (by examples alone).
+- That the built package copes with a million tiles (test/million_tiles.sh). The times above aren't checked.
 
 Two facts that only a bug could break are checked at run time: that a tile's part of a view always gets a piece or a hole, and that a count of stored tiles fits in an Int. So is the stack, under a search for finer tiles that goes one call deeper for each level.
