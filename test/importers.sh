@@ -18,3 +18,40 @@ readme_block stet > src/main.stet
 stet release
 out/main > printed
 readme_block text | diff - printed
+
+# A release looks at the package afresh for each stored type and number of dimensions. So this makes
+# every call, with values that can and can't be copied, in more dimensions than the proofs reach.
+cat > src/main.stet <<'END'
+import local/tilemap { Area, Grid, Tile, TileMap, View }
+
+unique type Texture { id: Int }
+
+fn use_all<T: Owned, n>(take value: T) {
+  var map = TileMap<T, n>(Grid([4; n], finest_level: 1))
+  tile = Tile { level: 0, position: [0; n] }
+  area = Area { low: [0; n], high: [99; n] }.overlap(map.grid().area_of(tile))
+  _ = map.put(tile, value)
+  map.set_view("window", View { area, level: 1 })
+  cover = map.cover(map.view("window") else panic("the view is registered"))
+  is_kept = map.has(tile) and map.get(tile) is not none and map.unneeded().is_empty()
+  map.remove_view("window")
+  for unneeded in map.unneeded() { _ = map.remove(unneeded) }
+  is_freed = map.size() == 0 and map.tiles().is_empty()
+  Console.print("{cover.pieces.size} {area.is_empty()} {is_kept} {is_freed}")
+}
+
+fn main() {
+  use_all<List<F32>, 1>([0.5])
+  use_all<Texture, 2>(Texture { id: 1 })
+  use_all<Text, 3>("voxels")
+  use_all<Int, 5>(0)
+}
+END
+stet release
+out/main > printed
+diff - printed <<END
+2 false true true
+4 false true true
+8 false true true
+32 false true true
+END
