@@ -1,5 +1,9 @@
 // This file is only here for its proofs, and the package's users can't import it.
 
+// This covers every module that's imported from here. In tilemap.stet it would also bind each
+// user's release, which can't use the package's claims to prove its guards, and so would fail.
+must only panic explicitly
+
 part proofs/removal
 
 import ./best { best_tile, coarser_tile, finer_tile, has_complete_set, is_shown }
@@ -48,7 +52,7 @@ spec fn has_hole_at<n>(cover: Cover<n>, point: [Int; n]) -> Bool {
 }
 
 // Generic code is proved for each number of dimensions that it's used with, so these use the whole
-// package with one to four.
+// package with one to four. A new method's guards are only proved once `use_all` calls it.
 
 pub fn use_line(grid: Grid<1>, tile: Tile<1>, view: View<1>) { use_all(grid, tile, view) }
 
@@ -64,5 +68,5 @@ fn use_all<n>(grid: Grid<n>, tile: Tile<n>, view: View<n>) {
   map.set_view("view", View { ..view, area: view.area.overlap(grid.area_of(tile)) })
   _ = remove_unneeded(edit map, "view", [tile])
   map.remove_view("view")
-  _ = (map.size(), map.has(tile))
+  _ = (map.size(), map.has(tile), map.get(tile))
 }

@@ -3,8 +3,6 @@
 
 pub module
 
-must only panic explicitly
-
 import ./area
 import ./best { is_shown }
 import ./cover {
