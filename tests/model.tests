@@ -1,8 +1,11 @@
 // Compares the package with a slow model that's written from the spec. The model looks at one
 // sample at a time, and calls none of the package's code.
 
+import arrays
 import random
+import tasks
 import tilemap { Area, Cover, Grid, Tile, TileMap, View }
+import ./work { small_budget }
 
 data World<n> {
   tile_size: [Int; n],
@@ -41,14 +44,19 @@ fn World.stack<n>(self, point: [Int; n]) -> List<Tile<n>> {
 
 // The tile that each of a view's points should show.
 fn World.best<n>(self, view: View<n>) -> Map<[Int; n], Tile<n>?> {
+  @best_at(view, points(view.area))
+}
+
+// The same for just some spots, which have to include one in each gap between finer tiles.
+fn World.best_at<n>(self, view: View<n>, spots: [[Int; n]]) -> Map<[Int; n], Tile<n>?> {
   var incomplete = Set<Tile<n>>()
-  for point in points(view.area) {
+  for point in spots {
     if not @stack(point).any(tile => tile.level > view.level) {
       incomplete.add(@tile_over(point, view.level))
     }
   }
 
-  Map.of(points(view.area), point => {
+  Map.of(spots, point => {
     wanted = @tile_over(point, view.level)
     stack = @stack(point)
     finer: Tile<n>? = stack.first_where(tile => tile.level > view.level)
@@ -256,4 +264,102 @@ test "any plane agrees with the model, however deep and far out" (seed: u64) {
 
 test "any volume agrees with the model, however deep and far out" (seed: u64) {
   compare_any_grid<3>(2, seed)
+}
+
+// The rest is about views and tiles with far too many samples or parts to list.
+
+fn World.span<n>(self, level: Int, axis: Int) -> Int { @tile_size[axis] * @scale(level, axis) }
+
+// Cuts a view at the edges of each stored tile, and of the wanted tile at its corner, and returns a
+// corner of each box. All the points of a box show the same tile.
+fn World.corners<n>(self, view: View<n>) -> List<[Int; n]> {
+  var all: List<[Int; n]> = [view.area.low]
+  for axis in 0..n {
+    var edges = Set.of([view.area.low[axis]])
+    for tile, _ in @stored {
+      low = tile.position[axis] * @span(tile.level, axis)
+      wanted_span = @span(view.level, axis)
+      wanted_low = low.floor_div(wanted_span) * wanted_span
+      edges.extend([low, low + @span(tile.level, axis), wanted_low, wanted_low + wanted_span])
+    }
+
+    inside = edges.keys().filter(at => view.area.low[axis] <= at < view.area.high[axis])
+    all = all.flat_map(point => inside.map(at => {
+      var moved = point
+      moved[axis] = at
+      moved
+    }))
+  }
+
+  all
+}
+
+// Returns a deep grid whose tiles may have billions of parts, with a few tiles around its center.
+fn sparse_world<n>(edit rng: random.Rng) -> World<n> {
+  var world = World { tile_size: [1; n], split: [1; n], finest_level: 0 }
+  for axis in 0..n {
+    world.tile_size[axis] = [1, 3, 256][rng.below(3)]
+    world.split[axis] = [2, 2, 3, 1000, 1 << 25][rng.below(5)]
+    world.center[axis] = [0, rng.below(1 << 58) - (1 << 57)][rng.below(2)]
+  }
+
+  for _ in 0..=rng.below(30) {
+    if every axis in 0..n { world.span(0, axis) <= (1 << 58) / world.split[axis] } {
+      world.finest_level += 1
+    }
+  }
+
+  // Tiles come in clusters at neighboring levels, so that they hide and complete each other.
+  var level = 0
+  for _ in 0..rng.below(8) {
+    level = [level, level + 1, rng.below(world.finest_level + 1)][rng.below(3)]
+    level = min(level, world.finest_level)
+    var tile = world.tile_over(world.center, level)
+    tile.position = near(edit rng, tile.position, 1)
+    world.stored[tile] = 0
+  }
+
+  world
+}
+
+// Returns an area around the center, which on each side reaches up to two tiles of a level.
+fn World.area_around<n>(self, edit rng: random.Rng, level: Int) -> Area<n> {
+  var area = Area { low: @center, high: @center }
+  for axis in 0..n {
+    area.low[axis] -= rng.below(2 * @span(level, axis))
+    area.high[axis] += rng.below(2 * @span(level, axis))
+  }
+
+  area
+}
+
+fn World.to_map<n>(self) -> TileMap<Int, n> {
+  var map = TileMap<Int, n>(Grid(@tile_size, @finest_level, @split))
+  for tile, value in @stored { map.put(tile, value) }
+  map
+}
+
+fn compare_sparse_cover<n>(seed: u64) {
+  var rng = random.new(seed)
+  var world = sparse_world<n>(edit rng)
+  level = rng.below(world.finest_level + 1)
+  view = View { area: world.area_around(edit rng, level), level }
+
+  // With an overview there are no holes, so the answer is short.
+  middle = world.tile_over(world.center, 0).position
+  around = Area { low: arrays.map(middle, at => at - 2), high: arrays.map(middle, at => at + 3) }
+  for position in points(around) { world.stored[Tile { level: 0, position }] = 0 }
+
+  map = world.to_map()
+  cover = tasks.isolated(limits: small_budget, () => map.cover(view))
+  for corner, best in world.best_at(view, world.corners(view)) {
+    spot = Area { low: corner, high: arrays.map(corner, at => at + 1) }
+    over = cover.pieces.filter(piece => not piece.area.overlap(spot).is_empty())
+    expect over.map(piece => some(piece.tile)) == [best]
+  }
+}
+
+test "a few tiles with an overview are covered cheaply, on any grid" (seed: u64) {
+  compare_sparse_cover<1>(seed)
+  compare_sparse_cover<2>(seed)
 }
