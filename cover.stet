@@ -177,60 +177,78 @@ fn borrowed_patch<T: Owned, n>(store: Store<T, n>, view: View<n>, cell: Area<n>)
   claim shows_best(result.pieces, result.holes, store, view)
   claim have_right_sources(result.pieces, store.grid)
 
-  coarser = nearest_coarser(store, cell, view.level)
-  if finer_patch(store, cell, view.level, allows_holes: coarser is none) is some(patch) {
-    return patch
+  if nearest_coarser(store, cell, view.level) is some(tile) and has_gap(store, cell, view.level) {
+    return Patch { pieces: [piece_of(store.grid, tile, cell)] }
   }
 
-  match coarser {
-    some(tile) => Patch { pieces: [piece_of(store.grid, tile, cell)] }
-    none => Patch { holes: [cell] }
-  }
+  finer_patch(store, cell, view.level) else Patch { holes: [cell] }
 }
 
-// Fills a cell from the nearest levels that are finer than `level`. Returns none if they show none
-// of it, or if they leave a hole and that isn't allowed.
-fn finer_patch<T: Owned, n>(
-  store: Store<T, n>,
-  cell: Area<n>,
-  level: Int,
-  allows_holes: Bool,
-) -> Patch<n>? {
+// Whether the tiles that are finer than `level` leave any of a cell uncovered.
+fn has_gap<T: Owned, n>(store: Store<T, n>, cell: Area<n>, level: Int) -> Bool {
+  require store.grid.has_level(level)
+  proved require is_in_one_tile(store.grid, cell, level)
+  decreases (store.grid.finest_level() - level, cell.girth() + 1)
+
+  claim terminates
+  claim result == lacks_some_finer(store, cell, level)
+
+  if not store.has_finer(store.grid.tile_at(level, cell.low)) {
+    proof nothing_is_finer(store, cell, level)
+    return true
+  }
+
+  has_gap_in_parts(store, cell, level)
+}
+
+// A tile may have billions of parts, so this cuts them off one at a time. Each that it gets past is
+// stored or has stored tiles inside it.
+fn has_gap_in_parts<T: Owned, n>(store: Store<T, n>, area: Area<n>, level: Int) -> Bool {
+  require 0 <= level < store.grid.finest_level()
+  proved require area.holds(area.low)
+  decreases (store.grid.finest_level() - level, area.girth())
+
+  claim result == lacks_some_finer(store, area, level)
+
+  var rest = area
+  while store.grid.cut_at_edge(rest, level + 1) is some((first, others)) {
+    decreases rest.girth()
+    invariant rest.holds(rest.low) and rest.girth() <= area.girth()
+    invariant lacks_some_finer(store, rest, level) == lacks_some_finer(store, area, level)
+
+    // allow(deep-input): There's a call for each axis at each level, of which there are at most 63.
+    if has_gap_in_parts(store, first, level) { return true }
+    rest = others
+  }
+
+  not store.has(store.grid.tile_at(level + 1, rest.low)) and has_gap(store, rest, level + 1)
+}
+
+// Fills a cell from the nearest levels that are finer than `level`, with holes where they have
+// nothing. Returns none if they show none of it.
+fn finer_patch<T: Owned, n>(store: Store<T, n>, cell: Area<n>, level: Int) -> Patch<n>? {
   require store.grid.has_level(level)
   proved require is_in_one_tile(store.grid, cell, level)
   decreases store.grid.finest_level() - level
 
   claim terminates
   claim match result {
-    some(patch) => (allows_holes or patch.holes.is_empty())
-      and shows_finer(patch.pieces, patch.holes, store, level)
+    some(patch) => shows_finer(patch.pieces, patch.holes, store, level)
       and have_right_sources(patch.pieces, store.grid)
       and every point: [Int; n] {
         times_covered(patch.pieces, patch.holes, point) == Int(cell.holds(point))
       }
-    none => if allows_holes {
-      lacks_all_finer(store, cell, level)
-    } else {
-      lacks_some_finer(store, cell, level)
-    }
+    none => lacks_all_finer(store, cell, level)
   }
 
   if not store.has_finer(store.grid.tile_at(level, cell.low)) {
-    prove every point: [Int; n] {
-      if cell.holds(point) { finer_tile(store, level, point) is none }
-    } by {
-      if finer_tile(store, level, point) is some(tile) {
-        tiles_nest(store.grid, level, tile.level, point)
-      }
-    }
-
+    proof nothing_is_finer(store, cell, level)
     return none
   }
 
   var patch = Patch<n> {}
   parts = store.grid.cells(cell, level + 1)
   for done, part in parts {
-    invariant allows_holes or patch.holes.is_empty()
     invariant shows_finer(patch.pieces, patch.holes, store, level)
     invariant have_right_sources(patch.pieces, store.grid)
     invariant every point: [Int; n] {
@@ -244,13 +262,11 @@ fn finer_patch<T: Owned, n>(
     }
 
     // allow(deep-input): Each call goes one level finer, and a grid has at most 63 levels.
-    if finer_patch(store, part, level + 1, allows_holes) is some(inner) {
+    if finer_patch(store, part, level + 1) is some(inner) {
       patch.pieces.extend(inner.pieces)
       patch.holes.extend(inner.holes)
-    } else if allows_holes {
-      patch.holes.push(part)
     } else {
-      return none
+      patch.holes.push(part)
     }
   }
 
