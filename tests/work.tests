@@ -15,3 +15,14 @@ test "falling back on a coarser tile is cheap, however many parts a tile has" {
   cover = tasks.isolated(limits: small_budget, () => map.cover(view))
   expect cover.pieces.map(piece => piece.tile) == [overview]
 }
+
+test "listing unneeded tiles is cheap, however wide a view is" {
+  var map = TileMap<Int, 2>(Grid([256, 256], finest_level: 22))
+  elsewhere = Tile { level: 0, position: [1, 0] }
+  map.put(Tile { level: 0, position: [0, 0] }, 0)
+  map.put(Tile { level: 14, position: [8190, 5447] }, 0)
+  map.put(elsewhere, 0)
+  world = Area { low: [0, 0], high: [256 << 22, 256 << 22] }
+  map.set_view("keep every street", View { area: world, level: 14 })
+  expect tasks.isolated(limits: small_budget, () => map.unneeded()) == [elsewhere]
+}
