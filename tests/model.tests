@@ -363,3 +363,26 @@ test "a few tiles with an overview are covered cheaply, on any grid" (seed: u64)
   compare_sparse_cover<1>(seed)
   compare_sparse_cover<2>(seed)
 }
+
+fn compare_sparse_unneeded<n>(seed: u64) {
+  var rng = random.new(seed)
+  world = sparse_world<n>(edit rng)
+  everywhere = Area { low: [Int.min_value(); n], high: [Int.max_value(); n] }
+  var map = world.to_map(), unused = Set.of(world.stored.keys())
+  for name in 0..=rng.below(2) {
+    around = world.area_around(edit rng, rng.below(world.finest_level + 1))
+    area = if rng.below(4) == 0 { everywhere } else { around }
+    view = View { area, level: rng.below(world.finest_level + 1) }
+    map.set_view("{name}", view)
+    shown = world.best_at(view, world.corners(view)).values().filter_map(tile => tile)
+    unused = unused.difference(Set.of(shown))
+  }
+
+  expect Set.of(tasks.isolated(limits: small_budget, () => map.unneeded())) == unused
+}
+
+test "a few tiles are sorted into needed and unneeded cheaply, for any view" (seed: u64) {
+  compare_sparse_unneeded<1>(seed)
+  compare_sparse_unneeded<2>(seed)
+  compare_sparse_unneeded<3>(seed)
+}
