@@ -18,6 +18,8 @@ pub spec fn best_tile<T: Owned, n>(store: Store<T, n>, view: View<n>, point: [In
 pub spec fn is_shown<T: Owned, n>(store: Store<T, n>, view: View<n>, tile: Tile<n>) -> Bool {
   opaque
 
+  claim if result { store.has(tile) }
+
   any point: [Int; n] {
     view.area.holds(point) and best_tile(store, view, point) == tile
   }
@@ -43,8 +45,8 @@ pub spec fn finer_tile<T: Owned, n>(store: Store<T, n>, level: Int, point: [Int;
     tile.level > level and store.has(tile) and store.grid.lies_in(point, tile)
   }
 
-  claim if result is none and level >= 0 {
-    every finer in level + 1..=store.grid.finest_level() {
+  claim if level >= 0 {
+    every finer in level + 1..(result?.level else store.grid.finest_level() + 1) {
       not store.has(store.grid.tile_over(finer, point))
     }
   }
@@ -61,8 +63,10 @@ pub spec fn coarser_tile<T: Owned, n>(store: Store<T, n>, level: Int, point: [In
     tile.level < level and store.has(tile) and store.grid.lies_in(point, tile)
   }
 
-  claim if result is none and store.grid.has_level(level) {
-    every coarser in 0..level { not store.has(store.grid.tile_over(coarser, point)) }
+  claim if store.grid.has_level(level) {
+    every coarser in (result?.level else -1) + 1..level {
+      not store.has(store.grid.tile_over(coarser, point))
+    }
   }
 
   if level <= 0 or level > store.grid.finest_level() { return none }

@@ -3,7 +3,7 @@
 part proofs/cover
 
 import ./area { Area, times_held }
-import ./best { best_tile, coarser_tile, finer_tile, is_shown }
+import ./best { best_tile, coarser_tile, finer_tile }
 import ./grid { Grid, Tile, lies_between_edges, share_coarser_tiles, tiles_nest }
 import ./store { Store }
 import ./urgency { is_blurrier, is_most_urgent_first, may_precede, off_center, sharpness_at }
@@ -107,23 +107,6 @@ pub fn cover_view<T: Owned, n>(store: Store<T, n>, view: View<n>) -> Cover<n> {
   cover
 }
 
-pub fn add_shown_tiles<T: Owned, n>(edit tiles: Set<Tile<n>>, store: Store<T, n>, view: View<n>) {
-  require store.grid.has_level(view.level)
-
-  claim every tile: Tile<n> {
-    tiles.has(tile) == ((old tiles).has(tile) or is_shown(store, view, tile))
-  }
-
-  cover = cover_view(store, view)
-  prove every tile: Tile<n> {
-    is_shown(store, view, tile) == any piece in cover.pieces { piece.tile == tile }
-  } by {
-    pieces_show_best(cover, store, view, tile)
-  }
-
-  for piece in cover.pieces { tiles.add(piece.tile) }
-}
-
 fn most_useful_first<n>(take missing: List<Missing<n>>, area: Area<n>) -> List<Tile<n>> {
   claim every gap in old missing { result.has(gap.tile) }
   claim every tile in result {
@@ -185,7 +168,7 @@ fn borrowed_patch<T: Owned, n>(store: Store<T, n>, view: View<n>, cell: Area<n>)
 }
 
 // Whether the tiles that are finer than `level` leave any of a cell uncovered.
-fn has_gap<T: Owned, n>(store: Store<T, n>, cell: Area<n>, level: Int) -> Bool {
+pub fn has_gap<T: Owned, n>(store: Store<T, n>, cell: Area<n>, level: Int) -> Bool {
   require store.grid.has_level(level)
   proved require is_in_one_tile(store.grid, cell, level)
   decreases (store.grid.finest_level() - level, cell.girth() + 1)
@@ -275,7 +258,7 @@ fn finer_patch<T: Owned, n>(store: Store<T, n>, cell: Area<n>, level: Int) -> Pa
   if patch.pieces.is_empty() { none } else { patch }
 }
 
-fn nearest_coarser<T: Owned, n>(store: Store<T, n>, cell: Area<n>, level: Int) -> Tile<n>? {
+pub fn nearest_coarser<T: Owned, n>(store: Store<T, n>, cell: Area<n>, level: Int) -> Tile<n>? {
   require store.grid.has_level(level)
   proved require is_in_one_tile(store.grid, cell, level)
 
@@ -367,7 +350,7 @@ pub spec fn stay_in_tiles<n>(
     and every hole in holes { is_in_one_tile(grid, hole, level) }
 }
 
-spec fn is_in_one_tile<n>(grid: Grid<n>, cell: Area<n>, level: Int) -> Bool {
+pub spec fn is_in_one_tile<n>(grid: Grid<n>, cell: Area<n>, level: Int) -> Bool {
   grid.has_level(level) and cell.holds(cell.low) and every point: [Int; n] {
     if cell.holds(point) {
       grid.tile_over(level, point) == grid.tile_over(level, cell.low)

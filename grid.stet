@@ -166,6 +166,30 @@ internal fn Grid.cells<n>(self, area: Area<n>, level: Int) -> List<Area<n>> {
   cells
 }
 
+// Returns the part of an area that lies in a tile, or none if they don't meet.
+internal fn Grid.clip<n>(self, area: Area<n>, tile: Tile<n>) -> Area<n>? {
+  require @has_level(tile.level)
+
+  claim match result {
+    some(cell) => cell.holds(cell.low) and every point: [Int; n] {
+      cell.holds(point) == (area.holds(point) and @lies_in(point, tile))
+    }
+    none => every point: [Int; n] { not (area.holds(point) and @lies_in(point, tile)) }
+  }
+
+  proof lies_between_edges(self, tile)
+  var cell = area
+  for axis, length in @span(tile.level) {
+    // A tile's edges may be beyond the range of an Int.
+    edge = i128(tile.position[axis]) * length
+    (low, high) = (max(edge, i128(area.low[axis])), min(edge + length, i128(area.high[axis])))
+    if high <= low { return none }
+    (cell.low[axis], cell.high[axis]) = (Int(low), Int(high))
+  }
+
+  cell
+}
+
 // Cuts an area in two at the edge of a tile at a level, or returns none if it lies in one tile.
 internal fn Grid.cut_at_edge<n>(self, area: Area<n>, level: Int) -> (Area<n>, Area<n>)? {
   require @has_level(level)

@@ -6,10 +6,10 @@ pub module
 import ./area
 import ./best { is_shown }
 import ./cover {
-  add_shown_tiles, cover_view, have_right_sources, lists_missing, shows_best, stay_in_tiles,
-  times_covered,
+  cover_view, have_right_sources, lists_missing, shows_best, stay_in_tiles, times_covered,
 }
 import ./grid
+import ./shown { add_shown_tiles }
 import ./store { Store }
 import ./urgency { is_most_urgent_first }
 

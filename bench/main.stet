@@ -38,6 +38,13 @@ fn main() {
   everything = Area { low: [0, 0], high: [side * 1024, side * 1024] }
   timed("tiles to fetch", 1, _ => map.cover(View { area: everything, level: 21 }).fetch.size)
 
+  map.set_view("wide", View { area: everything, level: finest_level })
+  timed("unneeded by a wide view that's finer", 1, _ => map.unneeded().size)
+  world = map.grid().area_of(Tile { level: 0, position: [0, 0] })
+  map.set_view("wide", View { area: world, level: 11 })
+  timed("unneeded by a wide view that's coarser", 1, _ => map.unneeded().size)
+  map.remove_view("wide")
+
   map.set_view("screen", screen(20, 0))
   timed("unneeded tiles", 1, _ => map.unneeded().size)
   timed("tiles left after removing them", 1, _ => {

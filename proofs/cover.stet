@@ -19,7 +19,7 @@ spec fn lacks_all_finer<T: Owned, n>(store: Store<T, n>, cell: Area<n>, level: I
   }
 }
 
-spec fn lacks_some_finer<T: Owned, n>(store: Store<T, n>, cell: Area<n>, level: Int) -> Bool {
+pub spec fn lacks_some_finer<T: Owned, n>(store: Store<T, n>, cell: Area<n>, level: Int) -> Bool {
   any point: [Int; n] {
     cell.holds(point) and finer_tile(store, level, point) is none
   }
@@ -38,7 +38,12 @@ proof fn nothing_is_finer<T: Owned, n>(store: Store<T, n>, cell: Area<n>, level:
   }
 }
 
-proof fn share_coarser_tile<T: Owned, n>(store: Store<T, n>, level: Int, a: [Int; n], b: [Int; n]) {
+pub proof fn share_coarser_tile<T: Owned, n>(
+  store: Store<T, n>,
+  level: Int,
+  a: [Int; n],
+  b: [Int; n],
+) {
   require store.grid.has_level(level),
     store.grid.tile_over(level, a) == store.grid.tile_over(level, b)
   decreases level
@@ -48,24 +53,6 @@ proof fn share_coarser_tile<T: Owned, n>(store: Store<T, n>, level: Int, a: [Int
   if level > 0 {
     share_coarser_tiles(store.grid, level - 1, level, a, b)
     share_coarser_tile(store, level - 1, a, b)
-  }
-}
-
-proof fn pieces_show_best<T: Owned, n>(
-  cover: Cover<n>,
-  store: Store<T, n>,
-  view: View<n>,
-  tile: Tile<n>,
-) {
-  require shows_best(cover.pieces, cover.holes, store, view)
-  require every point: [Int; n] {
-    times_covered(cover.pieces, cover.holes, point) == Int(view.area.holds(point))
-  }
-
-  claim is_shown(store, view, tile) == any piece in cover.pieces { piece.tile == tile }
-
-  prove every piece in cover.pieces { is_shown(store, view, piece.tile) } by {
-    prove times_covered(cover.pieces, cover.holes, piece.area.low) > 0
   }
 }
 

@@ -10,7 +10,7 @@ sed 's/ in [^ ]*$//' "$work/timed" > "$work/answers"
 
 # The map has an overview and 1024 by 1024 tiles of level 20. A screen touches 15 by 9 tiles of its
 # level, 16 by 9 once it's panned, or 31 by 17 of the next. At level 10, one of those 135 has the
-# million inside it.
+# million inside it. They hide the overview from a view of just their region, but not of the world.
 diff - "$work/answers" <<END
 tiles stored: $((1024 * 1024 + 1))
 pieces from the wanted level: $((16 * 9))
@@ -19,6 +19,8 @@ pieces from a finer level: $((31 * 17))
 pieces from 10 levels finer: $((1024 * 1024 + 15 * 9 - 1))
 pieces past incomplete finer ones: $((16 * 9))
 tiles to fetch: $((2048 * 2048))
+unneeded by a wide view that's finer: 1
+unneeded by a wide view that's coarser: 0
 unneeded tiles: $((1024 * 1024 + 1 - 15 * 9))
 tiles left after removing them: $((15 * 9))
 END

@@ -1,0 +1,95 @@
+part of shown
+
+proof fn pieces_show_best<T: Owned, n>(
+  cover: Cover<n>,
+  store: Store<T, n>,
+  view: View<n>,
+  tile: Tile<n>,
+) {
+  require shows_best(cover.pieces, cover.holes, store, view)
+  require every point: [Int; n] {
+    times_covered(cover.pieces, cover.holes, point) == Int(view.area.holds(point))
+  }
+
+  claim is_shown(store, view, tile) == any piece in cover.pieces { piece.tile == tile }
+
+  prove every piece in cover.pieces { is_shown(store, view, piece.tile) } by {
+    prove times_covered(cover.pieces, cover.holes, piece.area.low) > 0
+  }
+}
+
+spec fn are_gaps<T: Owned, n>(gaps: Map<Tile<n>, Bool>, store: Store<T, n>, view: View<n>) -> Bool {
+  every wanted, is_incomplete in gaps { is_incomplete == not has_complete_set(store, view, wanted) }
+}
+
+// A point that no finer tile covers shows the coarser one. And if the coarser one is shown, its
+// wanted tile's set has a gap, which no tile between the two levels covers either.
+proof fn coarser_tile_shows<T: Owned, n>(
+  store: Store<T, n>,
+  view: View<n>,
+  tile: Tile<n>,
+  part: Area<n>,
+) {
+  require store.has(tile), 0 <= tile.level < view.level, store.grid.has_level(view.level)
+  require every point: [Int; n] {
+    part.holds(point) == (view.area.holds(point) and store.grid.lies_in(point, tile))
+  }
+
+  claim is_shown(store, view, tile) == lacks_some_finer(store, part, tile.level)
+
+  prove every point: [Int; n] {
+    if part.holds(point) and finer_tile(store, tile.level, point) is none {
+      best_tile(store, view, point) == tile
+    }
+  } by {
+    prove finer_tile(store, view.level, point) is none
+    prove coarser_tile(store, view.level, point) == tile
+  }
+
+  prove every point: [Int; n] {
+    if view.area.holds(point) and best_tile(store, view, point) == tile {
+      lacks_some_finer(store, part, tile.level)
+    }
+  } by {
+    prove coarser_tile(store, view.level, point) == tile
+    prove every gap: [Int; n] {
+      if view.area.holds(gap)
+          and store.grid.tile_over(view.level, gap) == store.grid.tile_over(view.level, point)
+          and finer_tile(store, view.level, gap) is none {
+        part.holds(gap) and finer_tile(store, tile.level, gap) is none
+      }
+    } by {
+      share_coarser_tile(store, view.level, point, gap)
+    }
+  }
+}
+
+// All the points of a finer tile have the same tiles above it, so any one of them decides.
+proof fn finer_tile_shows<T: Owned, n>(
+  store: Store<T, n>,
+  view: View<n>,
+  tile: Tile<n>,
+  spot: [Int; n],
+) {
+  require store.has(tile), 0 <= view.level < tile.level
+  require view.area.holds(spot), store.grid.lies_in(spot, tile)
+
+  claim is_shown(store, view, tile) == match coarser_tile(store, tile.level, spot) {
+    some(above) => above.level < view.level
+      and has_complete_set(store, view, store.grid.tile_over(view.level, spot))
+    none => true
+  }
+
+  prove every point: [Int; n] {
+    if store.grid.lies_in(point, tile) {
+      (best_tile(store, view, point) == tile) == match coarser_tile(store, tile.level, spot) {
+        some(above) => above.level < view.level
+          and has_complete_set(store, view, store.grid.tile_over(view.level, spot))
+        none => true
+      }
+    }
+  } by {
+    share_coarser_tile(store, tile.level, point, spot)
+    share_coarser_tiles(store.grid, view.level, tile.level, point, spot)
+  }
+}
