@@ -21,7 +21,11 @@ readme_block text | diff - printed
 
 # A release looks at the package afresh for each stored type and number of dimensions. So this makes
 # every call, with values that can and can't be copied, in more dimensions than the proofs reach.
+# Its `must` lines ask for proofs that an ordinary release doesn't.
 cat > src/main.stet <<'END'
+must only panic explicitly
+must terminate
+
 import local/tilemap { Area, Grid, Tile, TileMap, View }
 
 unique type Texture { id: Int }
