@@ -94,31 +94,8 @@ fn add_slices<n>(edit slices: List<Area<n>>, area: Area<n>, axis: Int, step: Int
   slices.push(rest)
 }
 
-// Cuts an area in two at the first multiple of `step` that's inside it, trying the last axis first.
-// Returns none if `cut` would leave it whole.
-pub fn cut_once<n>(area: Area<n>, step: [Int; n]) -> (Area<n>, Area<n>)? {
-  proved require every length in step { length > 0 }
-  proved require area.holds(area.low)
-
-  claim match result {
-    some((first, rest)) => are_halves(first, rest, area)
-    none => is_cut_from(area, area, step, 0)
-  }
-
-  for axis in reverse 0..n {
-    if next_multiple(area.low[axis], step[axis]) is some(edge) and edge < area.high[axis] {
-      var first = area, rest = area
-      first.high[axis] = edge
-      rest.low[axis] = edge
-      return (first, rest)
-    }
-  }
-
-  none
-}
-
 // Returns the first multiple of `step` above `at`, or none if that's beyond every Int.
-fn next_multiple(at: Int, step: Int) -> Int? {
+pub fn next_multiple(at: Int, step: Int) -> Int? {
   require step > 0
 
   claim if result is some(edge) { edge.floor_mod(step) == 0 }
@@ -130,23 +107,6 @@ fn next_multiple(at: Int, step: Int) -> Int? {
 
 pub spec fn Area.holds<n>(self, point: [Int; n]) -> Bool {
   every axis in 0..n { @low[axis] <= point[axis] < @high[axis] }
-}
-
-// The sum of an area's sides, which shrinks with each cut.
-pub spec fn Area.girth<n>(self) -> Int {
-  var sum = 0
-  for axis in 0..n { sum += max(@high[axis] - @low[axis], 0) }
-  sum
-}
-
-// Whether two smaller areas, neither of them empty, make up a whole one.
-pub spec fn are_halves<n>(first: Area<n>, rest: Area<n>, whole: Area<n>) -> Bool {
-  first.holds(first.low)
-    and rest.holds(rest.low)
-    and max(first.girth(), rest.girth()) < whole.girth()
-    and every point: [Int; n] {
-      whole.holds(point) == (first.holds(point) or rest.holds(point))
-    }
 }
 
 pub spec fn times_held<n>(areas: [Area<n>], point: [Int; n]) -> Int {

@@ -2,9 +2,9 @@
 
 part proofs/cover
 
-import ./area { Area, times_held }
+import ./area { Area, is_cut_from, next_multiple, times_held }
 import ./best { best_tile, coarser_tile, finer_tile }
-import ./grid { Grid, Tile, lies_between_edges, share_coarser_tiles, tiles_nest }
+import ./grid { Grid, Tile, cut_gives_cells, lies_between_edges, share_coarser_tiles, tiles_nest }
 import ./store { Store }
 import ./urgency { is_blurrier, is_most_urgent_first, may_precede, off_center, sharpness_at }
 
@@ -171,7 +171,7 @@ fn borrowed_patch<T: Owned, n>(store: Store<T, n>, view: View<n>, cell: Area<n>)
 pub fn has_gap<T: Owned, n>(store: Store<T, n>, cell: Area<n>, level: Int) -> Bool {
   require store.grid.has_level(level)
   proved require is_in_one_tile(store.grid, cell, level)
-  decreases (store.grid.finest_level() - level, cell.girth() + 1)
+  decreases (store.grid.finest_level() - level, n + 1)
 
   claim terminates
   claim result == lacks_some_finer(store, cell, level)
@@ -181,30 +181,45 @@ pub fn has_gap<T: Owned, n>(store: Store<T, n>, cell: Area<n>, level: Int) -> Bo
     return true
   }
 
-  has_gap_in_parts(store, cell, level)
+  // allow(deep-input): Each level takes a call for each axis, and a grid has at most 63 levels.
+  has_gap_in_parts(store, cell, level, uncut_axes: n)
 }
 
-// A tile may have billions of parts, so this cuts them off one at a time. Each that it gets past is
-// stored or has stored tiles inside it.
-fn has_gap_in_parts<T: Owned, n>(store: Store<T, n>, area: Area<n>, level: Int) -> Bool {
-  require 0 <= level < store.grid.finest_level()
-  proved require area.holds(area.low)
-  decreases (store.grid.finest_level() - level, area.girth())
+// A tile may have billions of parts, so this cuts them off one at a time, an axis after another.
+// Each that it gets past is stored or has stored tiles inside it.
+fn has_gap_in_parts<T: Owned, n>(
+  store: Store<T, n>,
+  area: Area<n>,
+  level: Int,
+  uncut_axes: Int,
+) -> Bool {
+  require 0 <= level < store.grid.finest_level(), 0 <= uncut_axes <= n
+  proved require is_cut_from(area, area, store.grid.span(level + 1), uncut_axes)
+  decreases (store.grid.finest_level() - level, uncut_axes)
 
   claim result == lacks_some_finer(store, area, level)
 
-  var rest = area
-  while store.grid.cut_at_edge(rest, level + 1) is some((first, others)) {
-    decreases rest.girth()
-    invariant rest.holds(rest.low) and rest.girth() <= area.girth()
-    invariant lacks_some_finer(store, rest, level) == lacks_some_finer(store, area, level)
-
-    // allow(deep-input): There's a call for each axis at each level, of which there are at most 63.
-    if has_gap_in_parts(store, first, level) { return true }
-    rest = others
+  if uncut_axes == 0 {
+    proof cut_gives_cells(store.grid, area, area, level + 1)
+    child = store.grid.tile_at(level + 1, area.low)
+    return not store.has(child) and has_gap(store, area, level + 1)
   }
 
-  not store.has(store.grid.tile_at(level + 1, rest.low)) and has_gap(store, rest, level + 1)
+  axis = uncut_axes - 1
+  step = store.grid.span(level + 1)[axis]
+  var rest = area
+  while next_multiple(rest.low[axis], step) is some(edge) and edge < rest.high[axis] {
+    decreases rest.high[axis] - rest.low[axis]
+    invariant is_cut_from(rest, rest, store.grid.span(level + 1), uncut_axes)
+    invariant lacks_some_finer(store, rest, level) == lacks_some_finer(store, area, level)
+
+    var slice = copy rest
+    slice.high[axis] = edge
+    if has_gap_in_parts(store, slice, level, uncut_axes: axis) { return true }
+    rest.low[axis] = edge
+  }
+
+  has_gap_in_parts(store, rest, level, uncut_axes: axis)
 }
 
 // Fills a cell from the nearest levels that are finer than `level`, with holes where they have

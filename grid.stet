@@ -2,7 +2,7 @@
 
 part proofs/grid
 
-import ./area { Area, are_halves, cut, cut_once, is_cut_from, times_held }
+import ./area { Area, cut, is_cut_from, times_held }
 
 // Names a tile. Level 0 is the coarsest. At every level, the tile at position 0 starts at sample 0,
 // and positions go on in both directions.
@@ -188,24 +188,6 @@ internal fn Grid.clip<n>(self, area: Area<n>, tile: Tile<n>) -> Area<n>? {
   }
 
   cell
-}
-
-// Cuts an area in two at the edge of a tile at a level, or returns none if it lies in one tile.
-internal fn Grid.cut_at_edge<n>(self, area: Area<n>, level: Int) -> (Area<n>, Area<n>)? {
-  require @has_level(level)
-  proved require area.holds(area.low)
-
-  claim match result {
-    some((first, rest)) => are_halves(first, rest, area)
-    none => @is_cell(area, area, level)
-  }
-
-  halves = cut_once(area, @spans[level])
-  prove if halves is none { @is_cell(area, area, level) } by {
-    cut_gives_cells(self, area, area, level)
-  }
-
-  halves
 }
 
 // Returns the tile one level coarser that this one is a part of.

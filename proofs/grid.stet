@@ -34,8 +34,8 @@ pub proof fn lies_between_edges<n>(grid: Grid<n>, tile: Tile<n>) {
   }
 }
 
-proof fn cut_gives_cells<n>(grid: Grid<n>, cell: Area<n>, area: Area<n>, level: Int) {
-  require grid.has_level(level), is_cut_from(cell, area, grid.spans[level], 0)
+pub proof fn cut_gives_cells<n>(grid: Grid<n>, cell: Area<n>, area: Area<n>, level: Int) {
+  require grid.has_level(level), is_cut_from(cell, area, grid.span(level), 0)
 
   claim grid.is_cell(cell, area, level)
 
