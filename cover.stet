@@ -248,7 +248,6 @@ fn finer_patch<T: Owned, n>(store: Store<T, n>, cell: Area<n>, level: Int) -> Pa
   parts = store.grid.cells(cell, level + 1)
   for done, part in parts {
     invariant shows_finer(patch.pieces, patch.holes, store, level)
-    invariant have_right_sources(patch.pieces, store.grid)
     invariant every point: [Int; n] {
       times_covered(patch.pieces, patch.holes, point) == times_held(parts[..done], point)
     }

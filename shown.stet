@@ -55,7 +55,6 @@ fn add_from_store<T: Owned, n>(edit tiles: Set<Tile<n>>, store: Store<T, n>, vie
 
   var gaps = Map<Tile<n>, Bool>()
   for tile, _ in store.values {
-    invariant are_gaps(gaps, store, view)
     invariant every other: Tile<n> {
       tiles.has(other)
         == ((old tiles).has(other) or (not _rest.has(other) and is_shown(store, view, other)))
@@ -96,10 +95,7 @@ fn is_drawn<T: Owned, n>(
   claim are_gaps(gaps, store, view)
 
   part = store.grid.clip(view.area, tile) else return false
-  if tile.level == view.level {
-    prove best_tile(store, view, part.low) == tile
-    return true
-  }
+  if tile.level == view.level { return true }
 
   // A coarser tile is drawn unless finer ones, of whatever level, hide all of its part.
   if tile.level < view.level {

@@ -102,7 +102,7 @@ proof fn best_tile_stays<n>(
   wanted = before.grid.tile_over(view.level, point)
   if before.has(wanted) { return }
 
-  // The choice between finer and coarser tiles goes the same way as before.
+  // The choice between finer and coarser tiles goes the same way as before, and either one stays.
   completeness_stays(before, after, view, wanted)
   if has_complete_set(before, view, wanted) {
     finer_tile_stays(before, after, view.level, point)

@@ -18,6 +18,7 @@ proof fn pieces_show_best<T: Owned, n>(
   }
 }
 
+// Whether what's remembered of each wanted tile is true.
 spec fn are_gaps<T: Owned, n>(gaps: Map<Tile<n>, Bool>, store: Store<T, n>, view: View<n>) -> Bool {
   every wanted, is_incomplete in gaps { is_incomplete == not has_complete_set(store, view, wanted) }
 }
@@ -41,9 +42,6 @@ proof fn coarser_tile_shows<T: Owned, n>(
     if part.holds(point) and finer_tile(store, tile.level, point) is none {
       best_tile(store, view, point) == tile
     }
-  } by {
-    prove finer_tile(store, view.level, point) is none
-    prove coarser_tile(store, view.level, point) == tile
   }
 
   prove every point: [Int; n] {
@@ -51,7 +49,6 @@ proof fn coarser_tile_shows<T: Owned, n>(
       lacks_some_finer(store, part, tile.level)
     }
   } by {
-    prove coarser_tile(store, view.level, point) == tile
     prove every gap: [Int; n] {
       if view.area.holds(gap)
           and store.grid.tile_over(view.level, gap) == store.grid.tile_over(view.level, point)
