@@ -66,23 +66,28 @@ For each tile of the wanted level that the area touches, the first of these that
 A coarse tile is unneeded once better ones hide it. To keep an overview as a fallback, register a view of the whole picture at level 0.
 
 ## Speed
-`cover` takes time and memory for each wanted tile that the area touches, and time for the finer tiles that it looks through where one is missing. Nothing limits that, so asking for a whole world at street level will run out of memory. With a million tiles stored on 23 levels, bench/main.stet measured these:
+`cover` takes time and memory for each wanted tile that the area touches, and time for the stored finer tiles that it looks through where one is missing. Nothing limits that, so asking for a whole world at street level will run out of memory. Where there are finer tiles but no coarser one, it also goes through every part of the tiles that they lie in, and each absent part is a hole of its own. With a large `split` that can be millions, so store an overview first.
+
+`unneeded` goes by the stored tiles, however wide a view is. So you can register a view just to keep a whole region.
+
+With a million tiles stored on 23 levels, bench/main.stet measured these:
 
 | Work | Time |
 |-|-|
-| Storing or removing a tile | 0.7 µs |
-| Covering a 4K screen from its own level, a coarser one or the next finer one | 10, 30 or 130 µs |
-| Covering it with a million finer tiles | 0.5 s |
-| Finding a gap in those, and falling back on a coarser tile | 25 ms |
-| Listing a million unneeded tiles | 25 ms |
-| Listing four million tiles to fetch | 1.5 s, and 1 GB |
+| Storing or removing a tile | 0.3 µs |
+| Covering a 4K screen from its own level, a coarser one or the next finer one | 4, 13 or 65 µs |
+| Covering it with a million finer tiles | 0.25 s |
+| Finding a gap beside those, and falling back on a coarser tile | 5 ms, or more if the gap is further in |
+| Listing a million unneeded tiles | 7 ms |
+| Listing unneeded tiles when a wide view uses the million | 0.2 to 0.4 s |
+| Listing four million tiles to fetch | 1.4 s, and 1 GB |
 
 ## What's proved
 These are proved for every grid in one to four dimensions, with Int as the stored value. The proofs don't reach more dimensions, and other stored types are covered by a few examples.
 - Every point of the requested area is in exactly one piece or hole, and no other point is in any. No piece or hole is empty, or crosses the edge of a tile at the wanted level.
 - Each point gets the tile that the list above gives it (best.stet).
 - A piece's tile is stored, and lies over all of the piece's area. No stored tile, at any level, lies over any of a hole.
-- A piece's `source` is its area's offset from the tile's corner, divided in floats by the size of one of that tile's samples, and cut off at the tile's edge. It's never outside the tile, backward or a NaN. It isn't proved to have any width, which rounding can take away in a tile that spans more than about 2^52 samples.
+- A piece's `source` is its area's offset from the tile's corner, divided in floats by the size of one of that tile's samples, and cut off at the tile's edge. It's never outside the tile, backward or a NaN. In a tile that spans more than about 2^52 samples, rounding can take away its width, or leave it just short of the edge.
 - `fetch` has just the tiles of the wanted level that the area touches and that aren't stored, once each, in the order given above (urgency.stet). Nothing is promised of tiles that are equally blurry and equally central.
 - `unneeded` lists just the stored tiles that no registered view draws, once each. After any of them are removed, each point of a registered view has the same tile or is still a hole, and the same tiles are to be fetched (proved.stet).
 - A new map has no tiles or views. Storing or removing a tile, or setting or removing a view, changes no other tile or view. `get`, `has`, `tiles` and `size` agree with each other.
@@ -92,7 +97,9 @@ These are proved for every grid in one to four dimensions, with Int as the store
 
 These are only tested:
 - That removing unneeded tiles also keeps the shapes and order of the pieces and holes, and the order of ties in `fetch`. That's tested by examples, and while the package is compared with a sample-by-sample model (tests/model.tests). The model also checks covers and unneeded tiles, on small grids in one to four dimensions, and in one to three on grids as deep and as far out as an Int allows.
+- That an area isn't cut into more pieces and holes than the tiles call for (by examples and counts alone). The proofs would allow a piece for each sample.
 - The words of each refusal, and the numbers in a `NoSuchLevel` from a map (by examples alone).
-- That the built package copes with a million tiles (test/million_tiles.sh). The times above aren't checked.
+- That the built package copes with a million tiles (test/million_tiles.sh), and that a few tiles take little time and memory in `unneeded`, or in `cover` with an overview, however large the `split` (tests/model.tests). The times above aren't checked.
+- That a program which imports the package can be released, as can the example above (test/importers.sh).
 
-Two facts that only a bug could break are checked at run time: that a tile's part of a view always gets a piece or a hole, and that a count of stored tiles fits in an Int. So is the stack, under a search for finer tiles that goes one call deeper for each level.
+Two facts that only a bug could break are checked at run time: that a tile's part of a view always gets a piece or a hole, and that a count of stored tiles fits in an Int. So is the stack, under a search for finer tiles that goes a few calls deeper for each level. `stet add` also counts some guards as unproved, because it doesn't use the claims that prove them.
