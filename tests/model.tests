@@ -1,7 +1,6 @@
 // Compares the package with a slow model that's written from the spec. The model looks at one
 // sample at a time, and calls none of the package's code.
 
-import arrays
 import random
 import tasks
 import tilemap { Area, Cover, Grid, Tile, TileMap, View }
@@ -339,6 +338,12 @@ fn World.to_map<n>(self) -> TileMap<Int, n> {
   map
 }
 
+fn shifted<n>(point: [Int; n], distance: Int) -> [Int; n] {
+  var moved = point
+  for axis in 0..n { moved[axis] += distance }
+  moved
+}
+
 fn compare_sparse_cover<n>(seed: u64) {
   var rng = random.new(seed)
   var world = sparse_world<n>(edit rng)
@@ -347,13 +352,13 @@ fn compare_sparse_cover<n>(seed: u64) {
 
   // With an overview there are no holes, so the answer is short.
   middle = world.tile_over(world.center, 0).position
-  around = Area { low: arrays.map(middle, at => at - 2), high: arrays.map(middle, at => at + 3) }
+  around = Area { low: shifted(middle, -2), high: shifted(middle, 3) }
   for position in points(around) { world.stored[Tile { level: 0, position }] = 0 }
 
   map = world.to_map()
   cover = tasks.isolated(limits: small_budget, () => map.cover(view))
   for corner, best in world.best_at(view, world.corners(view)) {
-    spot = Area { low: corner, high: arrays.map(corner, at => at + 1) }
+    spot = Area { low: corner, high: shifted(corner, 1) }
     over = cover.pieces.filter(piece => not piece.area.overlap(spot).is_empty())
     expect over.map(piece => some(piece.tile)) == [best]
   }
