@@ -1,12 +1,7 @@
 # Notes
 
 ## Open questions about the spec
-- **What makes a set of finer tiles "complete"?** Here it has to cover the part of the missing tile that lies in the requested area, and not the whole of that tile. So an area that was sharp at one level stays sharp at the next coarser one, and tiles beyond a picture's edge are never waited for. The price is that a pan can switch a missing tile from finer tiles to a coarser one. The set may mix levels.
-- **What if the finer tiles are incomplete and there's no coarser one?** The spec doesn't rank that case. Here the finer tiles are used as far as they go, and only the rest is a hole.
-- **Is a missing tile worth fetching when finer ones cover it?** Here it is, since it would win and let them go. It's listed last.
-- **Should `cover` refuse a view that's too big?** Here it tries, so a view at the wrong level can take all the memory: the world at level 12 takes 2.5 GB, and each level after that four times as much. It could fail above a limit that the caller sets.
-- **Should neighboring holes be merged?** Here they aren't. With a split of 4096 by 4096, one finer tile and no coarser one, a cover has 16 million holes and takes 1 GB. Merging them would change the holes that callers get, and needs an index of each tile's stored parts.
-- **Should a `source` be exact?** Here it's floats, which only matters in a tile that spans more than about 2^52 samples, or 52 days of nanoseconds. Whole numbers and a scale would be exact, but each caller would have to divide.
+None.
 
 ## Rules that must always hold
 1. Every spot of the area that I ask for is in exactly one piece or hole, and nothing outside it is.
@@ -17,13 +12,33 @@
 6. Removing tiles that are listed as unneeded never changes a registered view, and every tile that no view uses is listed.
 7. A stored tile stays as I stored it until I replace or remove it.
 8. I can release a program that imports the package, whatever I store and in any number of dimensions.
+9. No tile is started while it's stored, open, waiting or absent, or beyond my limit. No room is left unused while a useful tile could start.
+10. Every tile that I'm told to start would be drawn by a named view if it arrived at once. So while the views stay still and nothing fails, loading ends, even if I keep removing unneeded tiles.
+11. Plans and reports never change a cover or the unneeded tiles, and removing unneeded tiles never changes a plan.
+12. A public call that could overflow or use a bad index fails a check, whether or not anyone has listed it.
 
 ## Other rules
+- A set of finer tiles is complete if it covers the part of the missing tile that lies in the requested area. It needn't cover the whole tile, and may mix levels. So a pan can switch a missing tile from finer tiles to a coarser one.
+- If the finer tiles are incomplete and there's no coarser one, they're used as far as they go, and only the rest is a hole.
+- A missing tile is worth fetching even when finer ones cover it. It's listed last.
+- `cover` never refuses a view for its size, so one at the wrong level can take all the memory. The same goes for a plan that names such a view.
+- Neighboring holes aren't merged.
 - An area whose `high` isn't above its `low` on some axis is empty, and its cover has no pieces, holes or tiles to fetch.
 - A piece never crosses the edge of a tile at the wanted level, so one coarser tile can appear in several pieces. The same goes for holes.
-- A `source` is rounded to floats, but never past its tile's edge. In a tile that spans more than about 2^52 samples, a small piece's `source` may have no width, and a whole tile's may end just short of the edge, as at 999.9999999999999 of 1000.
+- A `source` is floats, and not exact. It's rounded, but never past its tile's edge. In a tile that spans more than about 2^52 samples, a small piece's `source` may have no width, and a whole tile's may end just short of the edge, as at 999.9999999999999 of 1000.
 - In `fetch`, a tile is as blurry as the worst that's shown for it, so one that would fill any part of a hole comes first. Its distance from the middle is that of its part of the area, on the axis where that's greatest.
 - A view above the finest level is refused, and not rounded down to it.
 - With no view registered, every stored tile is unneeded. Nothing is ever removed unless the caller removes it.
 - A grid is refused if a tile has no samples, if a split is below 1 or no axis divides, if the finest level is negative, or if a tile at level 0 would span more samples than an Int can count.
 - `area_of` fails with `TooFarOut` for a tile with an edge beyond the range of an Int. Such a tile can still be stored, fetched and drawn.
+- A plan's useful tiles are the previews and then the tiles to fetch, each at its first place. Each group goes view by view as named, and follows that view's list to fetch.
+- A tile to fetch that would fill part of a hole has a preview: the tile over it that's coarser by the depth, or at level 0 if that's nearer. There are none at depth 0, or for a view at level 0.
+- An absent tile gives its place to the nearest coarser one that isn't absent. The place is dropped if there's no such tile, if it's stored, or if a complete finer set is shown there.
+- A plan cancels just the open requests that are no longer useful. Then it starts useful tiles in order, passing over those that are open or waiting, while fewer than the limit are open.
+- A plan with an unknown name, or a negative limit or depth, is refused and changes nothing. If several are wrong, the limit is reported first, then the depth, and then the first unknown name.
+- A plan costs about as much as covering the named views, however wide the others are and however many tiles are absent.
+- Storing a tile closes its request, and clears its failures and absence. A report of failure or absence closes a request, and is ignored if there's none.
+- A tile that fails waits 1,000 ms, and twice as long after each further failure, up to 60,000 ms. A plan gives the earliest time at which a useful tile's wait will end.
+- A tile keeps its failures when its request is canceled, and while no view wants it. Forgetting clears those of a tile that's open too, so its next wait is 1,000 ms.
+- Times may be negative, and needn't be in order. A tile is waiting at any time before its last wait ends, unless it's open.
+- A wait that would end beyond the range of an Int lasts until the tile is stored or failures are forgotten. It gives no time to ask again.
