@@ -1,7 +1,6 @@
 // This file is only here for its proofs, and the package's users can't import it.
 
-// This covers every module that's imported from here. In tilemap.stet it would also bind each
-// user's release, which can't use the package's claims to prove its guards, and so would fail.
+// This covers the calls that are made below, and guarded.stet covers any that they leave out.
 must only panic explicitly
 
 part proofs/removal
@@ -52,7 +51,8 @@ spec fn has_hole_at<n>(cover: Cover<n>, point: [Int; n]) -> Bool {
 }
 
 // Generic code is proved for each number of dimensions that it's used with, so these use the whole
-// package with one to four. A new method's guards are only proved once `use_all` calls it.
+// package with one to four. A method that `use_all` leaves out is proved with a few sizes of
+// the compiler's choosing.
 
 pub fn use_line(grid: Grid<1>, tile: Tile<1>, view: View<1>) { use_all(grid, tile, view) }
 
