@@ -9,9 +9,11 @@ import ./cover {
   cover_view, have_right_sources, lists_missing, shows_best, stay_in_tiles, times_covered,
 }
 import ./grid
+import ./requests { Requests }
 import ./shown { add_shown_tiles }
 import ./store { Store }
 import ./urgency { is_most_urgent_first }
+import ./useful { useful_tiles }
 
 pub type Area<n> = area.Area<n>
 pub type Tile<n> = grid.Tile<n>
@@ -23,10 +25,16 @@ pub type View<n> = cover.View<n>
 pub type Cover<n> = cover.Cover<n>
 pub type Piece<n> = cover.Piece<n>
 pub type Source<n> = cover.Source<n>
+pub type Plan<n> = requests.Plan<n>
+pub type PlanError = requests.PlanError
 
 // Holds a value of type T, such as a picture or a texture, for each tile of an n-dimensional grid
 // that has arrived.
-pub type TileMap<T: Owned, n> { internal readonly store: Store<T, n>, views: Map<Text, View<n>> }
+pub type TileMap<T: Owned, n> {
+  internal readonly store: Store<T, n>,
+  views: Map<Text, View<n>>,
+  internal readonly requests: Requests<n>,
+}
   claim every _, view in @views { @store.grid.has_level(view.level) }
 
 pub fn TileMap.new(take grid: Grid<n>) -> TileMap<T, n> {
@@ -34,7 +42,7 @@ pub fn TileMap.new(take grid: Grid<n>) -> TileMap<T, n> {
   claim every tile: Tile<n> { result.get(tile) is none }
   claim every name: Text { result.view(name) is none }
 
-  TileMap { store: Store(grid), views: Map() }
+  TileMap { store: Store(grid), views: Map(), requests: Requests() }
 }
 
 pub fn TileMap.grid(self) -> read Grid<n> { @store.grid }
@@ -62,7 +70,7 @@ pub fn TileMap.has(self, tile: Tile<n>) -> Bool {
 
 pub fn TileMap.get(self, tile: Tile<n>) -> read T? { @store.values.get(tile) }
 
-// Stores a tile's value, and returns the one that it replaces.
+// Stores a tile's value, and returns the one that it replaces. That closes the tile's request.
 pub fn TileMap.put(edit self, tile: Tile<n>, take value: T) -> ignorable T? fails NoSuchLevel {
   claim fails == not @grid().has_level(tile.level)
   claim if fails { identical(self, old self) }
@@ -72,7 +80,9 @@ pub fn TileMap.put(edit self, tile: Tile<n>, take value: T) -> ignorable T? fail
 
   claim @differs_only_at(old self, tile)
 
-  @store.put(tile, value)
+  replaced = @store.put(tile, value)
+  @requests.arrive(tile)
+  replaced
 }
 
 // Removes a tile and returns its value, or returns none if it wasn't stored.
@@ -181,6 +191,17 @@ pub fn TileMap.unneeded(self) -> List<Tile<n>> {
 
   @tiles().filter(tile => not needed.has(tile))
 }
+
+// Returns the requests to cancel and the tiles to start, so as to load the named views, most
+// important first. It starts tiles while fewer than `limit` requests are open.
+pub fn TileMap.plan(edit self, names: [Text], limit: Int) -> Plan<n> fails PlanError {
+  if limit < 0 { fail :negative_limit }
+  named = names.map(name => @view(name) else fail PlanError.no_such_view(name))
+  @requests.plan(useful_tiles(@store, named), limit)
+}
+
+// Returns the tiles that were started and not yet answered or canceled, in no particular order.
+pub fn TileMap.open_requests(self) -> List<Tile<n>> { @requests.open.keys() }
 
 // The claims are written in terms of these definitions.
 

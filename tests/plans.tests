@@ -1,0 +1,63 @@
+// Examples of planning requests, made as a user would.
+
+import tilemap { Area, Grid, Plan, Tile, TileMap, View }
+
+fn at(level: Int, position: Int) -> Tile<1> { Tile { level, position: [position] } }
+
+fn view_of(low: Int, high: Int, level: Int) -> View<1> {
+  View { area: Area { low: [low], high: [high] }, level }
+}
+
+// Tiles span 80, 40, 20 and 10 samples at levels 0 to 3. The usual view lacks 3/1, 3/2 and 3/0.
+fn map_of(main: View<1> = view_of(2, 30, 3), stored: [Tile<1>] = []) -> TileMap<Int, 1> {
+  var map = TileMap<Int, 1>(Grid([10], finest_level: 3))
+  map.set_view("main", main)
+  for tile in stored { map.put(tile, 0) }
+  map
+}
+
+fn starts<n>(take start: List<Tile<n>>) -> Plan<n> { Plan { start } }
+
+// Cancels and open requests may come in any order.
+fn in_order(tiles: [Tile<1>]) -> List<Tile<1>> {
+  tiles.sorted_by(tile => (tile.level, tile.position[0]))
+}
+
+test "a tile is started once, when there's room for it" {
+  var map = map_of()
+  expect map.plan(["main"], limit: 0) == starts([])
+  expect map.plan(["main"], limit: 2) == starts([at(3, 1), at(3, 2)])
+  expect map.plan(["main"], limit: 2) == starts([])
+  map.put(at(3, 2), 0)
+  expect map.open_requests() == [at(3, 1)]
+  expect map.plan(["main"], limit: Int.max_value()) == starts([at(3, 0)])
+}
+
+test "moving a view cancels the requests that it has left behind" {
+  var map = map_of()
+  expect map.plan(["main"], limit: 3) == starts([at(3, 1), at(3, 2), at(3, 0)])
+  map.set_view("main", view_of(22, 50, 3))
+  moved = map.plan(["main"], limit: 3)
+  expect in_order(moved.cancel) == [at(3, 0), at(3, 1)] and moved.start == [at(3, 3), at(3, 4)]
+
+  map.put(at(3, 1), 0)
+  map.set_view("main", view_of(2, 30, 3))
+  back = map.plan(["main"], limit: 3)
+  expect in_order(back.cancel) == [at(3, 3), at(3, 4)] and back.start == [at(3, 0)]
+  expect in_order(map.open_requests()) == [at(3, 0), at(3, 2)]
+}
+
+test "a view that's named twice is loaded once" {
+  var map = map_of()
+  names: List<Text> = ["main", "main"]
+  expect map.plan(names, limit: 9) == starts([at(3, 1), at(3, 2), at(3, 0)])
+}
+
+test "a plan that's refused says why, and changes nothing" {
+  var map = map_of()
+  _ = map.plan(["main"], limit: 1)
+  map.set_view("main", view_of(50, 60, 3))
+  expect map.plan(["main", "nowhere", "else"], limit: 1) fails :no_such_view("nowhere")
+  expect map.plan(["nowhere"], limit: -1) fails :negative_limit
+  expect map.open_requests() == [at(3, 1)]
+}
