@@ -9,12 +9,13 @@ pub data Plan<n> {
   start: List<Tile<n>> = [],
 }
 
-pub type PlanError = negative_limit | no_such_view(Text)
+pub type PlanError = negative_limit | negative_depth | no_such_view(Text)
 
 PlanError is Shown {
   fn text(self) -> Text {
     match self {
       :negative_limit => "the limit on open requests can't be negative"
+      :negative_depth => "the preview depth can't be negative"
       :no_such_view(name) => "no view is registered as \"{name}\""
     }
   }

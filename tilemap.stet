@@ -193,11 +193,14 @@ pub fn TileMap.unneeded(self) -> List<Tile<n>> {
 }
 
 // Returns the requests to cancel and the tiles to start, so as to load the named views, most
-// important first. It starts tiles while fewer than `limit` requests are open.
-pub fn TileMap.plan(edit self, names: [Text], limit: Int) -> Plan<n> fails PlanError {
+// important first. It starts tiles while fewer than `limit` requests are open. Where there's a
+// hole, it first starts a preview that's `preview_depth` levels coarser.
+pub fn TileMap.plan(edit self, names: [Text], limit: Int, preview_depth: Int) -> Plan<n>
+    fails PlanError {
   if limit < 0 { fail :negative_limit }
+  if preview_depth < 0 { fail :negative_depth }
   named = names.map(name => @view(name) else fail PlanError.no_such_view(name))
-  @requests.plan(useful_tiles(@store, named), limit)
+  @requests.plan(useful_tiles(@store, named, preview_depth), limit)
 }
 
 // Returns the tiles that were started and not yet answered or canceled, in no particular order.

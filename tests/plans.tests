@@ -1,6 +1,8 @@
 // Examples of planning requests, made as a user would.
 
+import tasks
 import tilemap { Area, Grid, Plan, Tile, TileMap, View }
+import ./work { small_budget }
 
 fn at(level: Int, position: Int) -> Tile<1> { Tile { level, position: [position] } }
 
@@ -25,24 +27,24 @@ fn in_order(tiles: [Tile<1>]) -> List<Tile<1>> {
 
 test "a tile is started once, when there's room for it" {
   var map = map_of()
-  expect map.plan(["main"], limit: 0) == starts([])
-  expect map.plan(["main"], limit: 2) == starts([at(3, 1), at(3, 2)])
-  expect map.plan(["main"], limit: 2) == starts([])
+  expect map.plan(["main"], limit: 0, preview_depth: 0) == starts([])
+  expect map.plan(["main"], limit: 2, preview_depth: 0) == starts([at(3, 1), at(3, 2)])
+  expect map.plan(["main"], limit: 2, preview_depth: 0) == starts([])
   map.put(at(3, 2), 0)
   expect map.open_requests() == [at(3, 1)]
-  expect map.plan(["main"], limit: Int.max_value()) == starts([at(3, 0)])
+  expect map.plan(["main"], limit: Int.max_value(), preview_depth: 0) == starts([at(3, 0)])
 }
 
 test "moving a view cancels the requests that it has left behind" {
   var map = map_of()
-  expect map.plan(["main"], limit: 3) == starts([at(3, 1), at(3, 2), at(3, 0)])
+  expect map.plan(["main"], limit: 3, preview_depth: 0) == starts([at(3, 1), at(3, 2), at(3, 0)])
   map.set_view("main", view_of(22, 50, 3))
-  moved = map.plan(["main"], limit: 3)
+  moved = map.plan(["main"], limit: 3, preview_depth: 0)
   expect in_order(moved.cancel) == [at(3, 0), at(3, 1)] and moved.start == [at(3, 3), at(3, 4)]
 
   map.put(at(3, 1), 0)
   map.set_view("main", view_of(2, 30, 3))
-  back = map.plan(["main"], limit: 3)
+  back = map.plan(["main"], limit: 3, preview_depth: 0)
   expect in_order(back.cancel) == [at(3, 3), at(3, 4)] and back.start == [at(3, 0)]
   expect in_order(map.open_requests()) == [at(3, 0), at(3, 2)]
 }
@@ -50,14 +52,69 @@ test "moving a view cancels the requests that it has left behind" {
 test "a view that's named twice is loaded once" {
   var map = map_of()
   names: List<Text> = ["main", "main"]
-  expect map.plan(names, limit: 9) == starts([at(3, 1), at(3, 2), at(3, 0)])
+  expect map.plan(names, limit: 9, preview_depth: 0) == starts([at(3, 1), at(3, 2), at(3, 0)])
 }
 
 test "a plan that's refused says why, and changes nothing" {
   var map = map_of()
-  _ = map.plan(["main"], limit: 1)
+  _ = map.plan(["main"], limit: 1, preview_depth: 0)
   map.set_view("main", view_of(50, 60, 3))
-  expect map.plan(["main", "nowhere", "else"], limit: 1) fails :no_such_view("nowhere")
-  expect map.plan(["nowhere"], limit: -1) fails :negative_limit
+  expect map.plan(["main", "nowhere", "else"], limit: 1, preview_depth: 0) fails :no_such_view(
+    "nowhere"
+  )
+  expect map.plan(["nowhere"], limit: 1, preview_depth: -1) fails :negative_depth
+  expect map.plan(["nowhere"], limit: -1, preview_depth: -1) fails :negative_limit
   expect map.open_requests() == [at(3, 1)]
+}
+
+test "a preview is loaded first, and isn't loaded again once it's been removed" {
+  var map = map_of()
+  expect map.plan(["main"], limit: 2, preview_depth: 2) == starts([at(1, 0), at(3, 1)])
+  expect map.plan(["main"], limit: 2, preview_depth: 2) == starts([])
+  map.put(at(1, 0), 0)
+  expect map.plan(["main"], limit: 2, preview_depth: 2) == starts([at(3, 2)])
+  map.put(at(3, 1), 0)
+  map.put(at(3, 2), 0)
+  expect map.plan(["main"], limit: 2, preview_depth: 2) == starts([at(3, 0)])
+  expect map.cover(view_of(2, 30, 3)).fetch == [at(3, 0)]
+  map.put(at(3, 0), 0)
+  expect map.unneeded() == [at(1, 0)]
+  map.remove(at(1, 0))
+  expect map.plan(["main"], limit: 2, preview_depth: 2) == starts([])
+  expect map.open_requests().is_empty()
+}
+
+test "a preview is never coarser than level 0, and a view there has none" {
+  var map = map_of(view_of(0, 10, 3))
+  map.set_view("overview", view_of(80, 90, 0))
+  depth = each(3, 4, Int.max_value())
+  expect map.plan(["overview", "main"], limit: 9, preview_depth: depth)
+    == starts([at(0, 0), at(0, 1), at(3, 0)])
+}
+
+test "views are loaded as they're named, and the others cost nothing" {
+  var map = map_of()
+  map.set_view("side", view_of(25, 50, 3))
+  map.set_view("keep", view_of(0, 1_000_000_000_000_000, 3))
+  both = [at(1, 0), at(1, 1), at(3, 3), at(3, 4), at(3, 2), at(3, 1), at(3, 0)]
+  expect tasks.isolated(limits: small_budget, () => {
+    var trial = copy map
+    trial.plan(["side", "main"], limit: 10, preview_depth: 2)
+  }) == starts(both)
+
+  expect map.plan(["side", "main"], limit: 10, preview_depth: 2) == starts(both)
+
+  // A lower limit doesn't cancel what's still useful.
+  alone = map.plan(["main"], limit: 1, preview_depth: 2)
+  expect in_order(alone.cancel) == [at(1, 1), at(3, 3), at(3, 4)] and alone.start.is_empty()
+
+  expect map.plan(["nowhere"], limit: 1, preview_depth: 2) fails :no_such_view("nowhere")
+  expect map.plan(["keep", "nowhere"], limit: 1, preview_depth: 2) fails :no_such_view("nowhere")
+  expect map.plan(["main"], limit: -1, preview_depth: 2) fails :negative_limit
+  expect map.plan(["main"], limit: 1, preview_depth: -1) fails :negative_depth
+  open = [at(1, 0), at(3, 0), at(3, 1), at(3, 2)]
+  expect in_order(map.open_requests()) == open
+
+  nothing = map.plan([], limit: 1, preview_depth: 2)
+  expect in_order(nothing.cancel) == open and nothing.start.is_empty()
 }
