@@ -67,7 +67,9 @@ fn use_all<n>(grid: Grid<n>, tile: Tile<n>, view: View<n>) {
   map.put(tile, 0)
   map.set_view("view", View { ..view, area: view.area.overlap(grid.area_of(tile)) })
   _ = remove_unneeded(edit map, "view", [tile])
-  _ = (map.plan(["view"], limit: 1, preview_depth: 1), map.open_requests())
+  _ = (map.plan(["view"], limit: 1, preview_depth: 1, now: 0), map.open_requests())
+  map.report_failure(tile, at: 0)
+  map.forget_reports()
   map.remove_view("view")
   _ = (map.size(), map.has(tile), map.get(tile))
 }

@@ -70,7 +70,8 @@ pub fn TileMap.has(self, tile: Tile<n>) -> Bool {
 
 pub fn TileMap.get(self, tile: Tile<n>) -> read T? { @store.values.get(tile) }
 
-// Stores a tile's value, and returns the one that it replaces. That closes the tile's request.
+// Stores a tile's value, and returns the one that it replaces. That closes the tile's request,
+// and clears its failures.
 pub fn TileMap.put(edit self, tile: Tile<n>, take value: T) -> ignorable T? fails NoSuchLevel {
   claim fails == not @grid().has_level(tile.level)
   claim if fails { identical(self, old self) }
@@ -194,17 +195,26 @@ pub fn TileMap.unneeded(self) -> List<Tile<n>> {
 
 // Returns the requests to cancel and the tiles to start, so as to load the named views, most
 // important first. It starts tiles while fewer than `limit` requests are open. Where there's a
-// hole, it first starts a preview that's `preview_depth` levels coarser.
-pub fn TileMap.plan(edit self, names: [Text], limit: Int, preview_depth: Int) -> Plan<n>
+// hole, it first starts a preview that's `preview_depth` levels coarser. `now` is in milliseconds.
+pub fn TileMap.plan(edit self, names: [Text], limit: Int, preview_depth: Int, now: Int) -> Plan<n>
     fails PlanError {
   if limit < 0 { fail :negative_limit }
   if preview_depth < 0 { fail :negative_depth }
   named = names.map(name => @view(name) else fail PlanError.no_such_view(name))
-  @requests.plan(useful_tiles(@store, named, preview_depth), limit)
+  @requests.plan(useful_tiles(@store, named, preview_depth), limit, now)
 }
 
 // Returns the tiles that were started and not yet answered or canceled, in no particular order.
 pub fn TileMap.open_requests(self) -> List<Tile<n>> { @requests.open.keys() }
+
+// Closes a request that failed at a time in milliseconds. The tile waits a second from then, and
+// twice as long after each further failure, up to a minute. Does nothing if it has no open request.
+pub fn TileMap.report_failure(edit self, tile: Tile<n>, at: Int) {
+  @requests.report_failure(tile, at)
+}
+
+// Forgets every failure, as when the network is back. Open requests stay open.
+pub fn TileMap.forget_reports(edit self) { @requests.forget_reports() }
 
 // The claims are written in terms of these definitions.
 

@@ -20,6 +20,8 @@ fn map_of(main: View<1> = view_of(2, 30, 3), stored: [Tile<1>] = []) -> TileMap<
 
 fn starts<n>(take start: List<Tile<n>>) -> Plan<n> { Plan { start } }
 
+fn waits_until(time: Int) -> Plan<1> { Plan { ask_again_at: time } }
+
 // Cancels and open requests may come in any order.
 fn in_order(tiles: [Tile<1>]) -> List<Tile<1>> {
   tiles.sorted_by(tile => (tile.level, tile.position[0]))
@@ -27,24 +29,25 @@ fn in_order(tiles: [Tile<1>]) -> List<Tile<1>> {
 
 test "a tile is started once, when there's room for it" {
   var map = map_of()
-  expect map.plan(["main"], limit: 0, preview_depth: 0) == starts([])
-  expect map.plan(["main"], limit: 2, preview_depth: 0) == starts([at(3, 1), at(3, 2)])
-  expect map.plan(["main"], limit: 2, preview_depth: 0) == starts([])
+  expect map.plan(["main"], limit: 0, preview_depth: 0, now: 0) == starts([])
+  expect map.plan(["main"], limit: 2, preview_depth: 0, now: 0) == starts([at(3, 1), at(3, 2)])
+  expect map.plan(["main"], limit: 2, preview_depth: 0, now: 0) == starts([])
   map.put(at(3, 2), 0)
   expect map.open_requests() == [at(3, 1)]
-  expect map.plan(["main"], limit: Int.max_value(), preview_depth: 0) == starts([at(3, 0)])
+  expect map.plan(["main"], limit: Int.max_value(), preview_depth: 0, now: 0) == starts([at(3, 0)])
 }
 
 test "moving a view cancels the requests that it has left behind" {
   var map = map_of()
-  expect map.plan(["main"], limit: 3, preview_depth: 0) == starts([at(3, 1), at(3, 2), at(3, 0)])
+  expect map.plan(["main"], limit: 3, preview_depth: 0, now: 0)
+    == starts([at(3, 1), at(3, 2), at(3, 0)])
   map.set_view("main", view_of(22, 50, 3))
-  moved = map.plan(["main"], limit: 3, preview_depth: 0)
+  moved = map.plan(["main"], limit: 3, preview_depth: 0, now: 0)
   expect in_order(moved.cancel) == [at(3, 0), at(3, 1)] and moved.start == [at(3, 3), at(3, 4)]
 
   map.put(at(3, 1), 0)
   map.set_view("main", view_of(2, 30, 3))
-  back = map.plan(["main"], limit: 3, preview_depth: 0)
+  back = map.plan(["main"], limit: 3, preview_depth: 0, now: 0)
   expect in_order(back.cancel) == [at(3, 3), at(3, 4)] and back.start == [at(3, 0)]
   expect in_order(map.open_requests()) == [at(3, 0), at(3, 2)]
 }
@@ -52,35 +55,39 @@ test "moving a view cancels the requests that it has left behind" {
 test "a view that's named twice is loaded once" {
   var map = map_of()
   names: List<Text> = ["main", "main"]
-  expect map.plan(names, limit: 9, preview_depth: 0) == starts([at(3, 1), at(3, 2), at(3, 0)])
+  expect map.plan(names, limit: 9, preview_depth: 0, now: 0)
+    == starts([at(3, 1), at(3, 2), at(3, 0)])
 }
 
 test "a plan that's refused says why, and changes nothing" {
   var map = map_of()
-  _ = map.plan(["main"], limit: 1, preview_depth: 0)
+  _ = map.plan(["main"], limit: 1, preview_depth: 0, now: 0)
   map.set_view("main", view_of(50, 60, 3))
-  expect map.plan(["main", "nowhere", "else"], limit: 1, preview_depth: 0) fails :no_such_view(
-    "nowhere"
-  )
-  expect map.plan(["nowhere"], limit: 1, preview_depth: -1) fails :negative_depth
-  expect map.plan(["nowhere"], limit: -1, preview_depth: -1) fails :negative_limit
+  expect map.plan(
+    ["main", "nowhere", "else"],
+    limit: 1,
+    preview_depth: 0,
+    now: 0,
+  ) fails :no_such_view("nowhere")
+  expect map.plan(["nowhere"], limit: 1, preview_depth: -1, now: 0) fails :negative_depth
+  expect map.plan(["nowhere"], limit: -1, preview_depth: -1, now: 0) fails :negative_limit
   expect map.open_requests() == [at(3, 1)]
 }
 
 test "a preview is loaded first, and isn't loaded again once it's been removed" {
   var map = map_of()
-  expect map.plan(["main"], limit: 2, preview_depth: 2) == starts([at(1, 0), at(3, 1)])
-  expect map.plan(["main"], limit: 2, preview_depth: 2) == starts([])
+  expect map.plan(["main"], limit: 2, preview_depth: 2, now: 0) == starts([at(1, 0), at(3, 1)])
+  expect map.plan(["main"], limit: 2, preview_depth: 2, now: 0) == starts([])
   map.put(at(1, 0), 0)
-  expect map.plan(["main"], limit: 2, preview_depth: 2) == starts([at(3, 2)])
+  expect map.plan(["main"], limit: 2, preview_depth: 2, now: 0) == starts([at(3, 2)])
   map.put(at(3, 1), 0)
   map.put(at(3, 2), 0)
-  expect map.plan(["main"], limit: 2, preview_depth: 2) == starts([at(3, 0)])
+  expect map.plan(["main"], limit: 2, preview_depth: 2, now: 0) == starts([at(3, 0)])
   expect map.cover(view_of(2, 30, 3)).fetch == [at(3, 0)]
   map.put(at(3, 0), 0)
   expect map.unneeded() == [at(1, 0)]
   map.remove(at(1, 0))
-  expect map.plan(["main"], limit: 2, preview_depth: 2) == starts([])
+  expect map.plan(["main"], limit: 2, preview_depth: 2, now: 0) == starts([])
   expect map.open_requests().is_empty()
 }
 
@@ -88,7 +95,7 @@ test "a preview is never coarser than level 0, and a view there has none" {
   var map = map_of(view_of(0, 10, 3))
   map.set_view("overview", view_of(80, 90, 0))
   depth = each(3, 4, Int.max_value())
-  expect map.plan(["overview", "main"], limit: 9, preview_depth: depth)
+  expect map.plan(["overview", "main"], limit: 9, preview_depth: depth, now: 0)
     == starts([at(0, 0), at(0, 1), at(3, 0)])
 }
 
@@ -99,22 +106,105 @@ test "views are loaded as they're named, and the others cost nothing" {
   both = [at(1, 0), at(1, 1), at(3, 3), at(3, 4), at(3, 2), at(3, 1), at(3, 0)]
   expect tasks.isolated(limits: small_budget, () => {
     var trial = copy map
-    trial.plan(["side", "main"], limit: 10, preview_depth: 2)
+    trial.plan(["side", "main"], limit: 10, preview_depth: 2, now: 0)
   }) == starts(both)
 
-  expect map.plan(["side", "main"], limit: 10, preview_depth: 2) == starts(both)
+  expect map.plan(["side", "main"], limit: 10, preview_depth: 2, now: 0) == starts(both)
 
   // A lower limit doesn't cancel what's still useful.
-  alone = map.plan(["main"], limit: 1, preview_depth: 2)
+  alone = map.plan(["main"], limit: 1, preview_depth: 2, now: 0)
   expect in_order(alone.cancel) == [at(1, 1), at(3, 3), at(3, 4)] and alone.start.is_empty()
 
-  expect map.plan(["nowhere"], limit: 1, preview_depth: 2) fails :no_such_view("nowhere")
-  expect map.plan(["keep", "nowhere"], limit: 1, preview_depth: 2) fails :no_such_view("nowhere")
-  expect map.plan(["main"], limit: -1, preview_depth: 2) fails :negative_limit
-  expect map.plan(["main"], limit: 1, preview_depth: -1) fails :negative_depth
+  expect map.plan(["nowhere"], limit: 1, preview_depth: 2, now: 0) fails :no_such_view("nowhere")
+  expect map.plan(["keep", "nowhere"], limit: 1, preview_depth: 2, now: 0) fails :no_such_view(
+    "nowhere"
+  )
+  expect map.plan(["main"], limit: -1, preview_depth: 2, now: 0) fails :negative_limit
+  expect map.plan(["main"], limit: 1, preview_depth: -1, now: 0) fails :negative_depth
   open = [at(1, 0), at(3, 0), at(3, 1), at(3, 2)]
   expect in_order(map.open_requests()) == open
 
-  nothing = map.plan([], limit: 1, preview_depth: 2)
+  nothing = map.plan([], limit: 1, preview_depth: 2, now: 0)
   expect in_order(nothing.cancel) == open and nothing.start.is_empty()
+}
+
+fn plan_one(edit map: TileMap<Int, 1>, now: Int) -> Plan<1> {
+  map.plan(["main"], limit: 1, preview_depth: 0, now)
+}
+
+// Returns a map whose one tile to fetch, 3/0, has failed once.
+fn failed_map(time: Int) -> TileMap<Int, 1> {
+  var map = map_of(view_of(0, 10, 3))
+  expect plan_one(edit map, now: 0) == starts([at(3, 0)])
+  map.report_failure(at(3, 0), at: time)
+  map
+}
+
+test "a tile waits twice as long after each failure, until failures are forgotten" {
+  var map = failed_map(100)
+  expect plan_one(edit map, now: 1099) == waits_until(1100)
+  expect plan_one(edit map, now: 1100) == starts([at(3, 0)])
+  map.report_failure(at(3, 0), at: 1200)
+  expect plan_one(edit map, now: 1200) == waits_until(3200)
+
+  var now = 1200, last_wait = 2000
+  for wait in [4000, 8000, 16_000, 32_000, 60_000, 60_000] {
+    now += last_wait
+    expect plan_one(edit map, now) == starts([at(3, 0)])
+    map.report_failure(at(3, 0), at: now)
+    expect plan_one(edit map, now) == waits_until(now + wait)
+    last_wait = wait
+  }
+
+  map.forget_reports()
+  expect plan_one(edit map, now) == starts([at(3, 0)])
+  map.report_failure(at(3, 0), at: now)
+  expect plan_one(edit map, now) == waits_until(now + 1000)
+}
+
+test "a failure is ignored if the tile has no open request" {
+  var map = failed_map(100)
+  map.report_failure(each(at(3, 0), at(3, 1), at(9, 0)), at: 500)
+  expect plan_one(edit map, now: 500) == waits_until(1100)
+}
+
+test "a tile's failures outlast a cancel, but not its arrival or being forgotten" {
+  var map = failed_map(0)
+  expect plan_one(edit map, now: 1000) == starts([at(3, 0)])
+  expect map.plan([], limit: 1, preview_depth: 0, now: 1000).cancel == [at(3, 0)]
+  expect plan_one(edit map, now: 1000) == starts([at(3, 0)])
+  map.report_failure(at(3, 0), at: 1000)
+  expect plan_one(edit map, now: 1000) == waits_until(3000)
+
+  map.put(at(3, 0), 0)
+  map.remove(at(3, 0))
+  expect plan_one(edit map, now: 1000) == starts([at(3, 0)])
+  map.report_failure(at(3, 0), at: 1000)
+  expect plan_one(edit map, now: 1000) == waits_until(2000)
+
+  expect plan_one(edit map, now: 2000) == starts([at(3, 0)])
+  map.forget_reports()
+  expect map.open_requests() == [at(3, 0)]
+  map.report_failure(at(3, 0), at: 2000)
+  expect plan_one(edit map, now: 2000) == waits_until(3000)
+}
+
+test "the time to ask again is the earliest of all useful tiles, even with no room" {
+  var map = map_of()
+  _ = map.plan(["main"], limit: 3, preview_depth: 0, now: 0)
+  map.report_failure(at(3, 2), at: 70)
+  map.report_failure(at(3, 0), at: 50)
+  expect plan_one(edit map, now: 100) == waits_until(1050)
+  expect plan_one(edit map, now: 1050) == waits_until(1070)
+  expect plan_one(edit map, now: 1070) == starts([])
+}
+
+test "waits are exact at both ends of time" {
+  (first, last) = (Int.min_value(), Int.max_value())
+  var early = failed_map(first), late = failed_map(last - 1000), too_late = failed_map(last - 999)
+  expect plan_one(edit early, now: first) == waits_until(first + 1000)
+  expect plan_one(edit early, now: last) == starts([at(3, 0)])
+  expect plan_one(edit late, now: first) == waits_until(last)
+  expect plan_one(edit late, now: last) == starts([at(3, 0)])
+  expect plan_one(edit too_late, now: last) == starts([])
 }
