@@ -69,6 +69,7 @@ fn use_all<n>(grid: Grid<n>, tile: Tile<n>, view: View<n>) {
   _ = remove_unneeded(edit map, "view", [tile])
   _ = (map.plan(["view"], limit: 1, preview_depth: 1, now: 0), map.open_requests())
   map.report_failure(tile, at: 0)
+  map.report_absent(tile)
   map.forget_reports()
   map.remove_view("view")
   _ = (map.size(), map.has(tile), map.get(tile))

@@ -34,9 +34,11 @@ pub data Failure { at: Int, wait_ms: Wait }
 pub type Requests<n> {
   pub readonly open: Set<Tile<n>>,
   pub readonly failures: Map<Tile<n>, Failure>,
+  // The tiles that the server doesn't have.
+  pub readonly absent: Set<Tile<n>>,
 }
 
-pub fn Requests.new() -> Requests<n> { Requests { open: Set(), failures: Map() } }
+pub fn Requests.new() -> Requests<n> { Requests { open: Set(), failures: Map(), absent: Set() } }
 
 // Cancels the requests that aren't useful, and then starts useful tiles, in order, up to the limit.
 pub fn Requests.plan(edit self, useful: Set<Tile<n>>, limit: Int, now: Int) -> Plan<n> {
@@ -62,6 +64,7 @@ pub fn Requests.plan(edit self, useful: Set<Tile<n>>, limit: Int, now: Int) -> P
 pub fn Requests.arrive(edit self, tile: Tile<n>) {
   @open.swap_remove(tile)
   @failures.swap_remove(tile)
+  @absent.swap_remove(tile)
 }
 
 pub fn Requests.report_failure(edit self, tile: Tile<n>, at: Int) {
@@ -74,4 +77,11 @@ pub fn Requests.report_failure(edit self, tile: Tile<n>, at: Int) {
   @failures[tile] = Failure { at, wait_ms }
 }
 
-pub fn Requests.forget_reports(edit self) { @failures.clear() }
+pub fn Requests.report_absent(edit self, tile: Tile<n>) {
+  if @open.swap_remove(tile) { @absent.add(tile) }
+}
+
+pub fn Requests.forget_reports(edit self) {
+  @failures.clear()
+  @absent.clear()
+}

@@ -71,7 +71,7 @@ pub fn TileMap.has(self, tile: Tile<n>) -> Bool {
 pub fn TileMap.get(self, tile: Tile<n>) -> read T? { @store.values.get(tile) }
 
 // Stores a tile's value, and returns the one that it replaces. That closes the tile's request,
-// and clears its failures.
+// and clears its failures and absence.
 pub fn TileMap.put(edit self, tile: Tile<n>, take value: T) -> ignorable T? fails NoSuchLevel {
   claim fails == not @grid().has_level(tile.level)
   claim if fails { identical(self, old self) }
@@ -201,7 +201,7 @@ pub fn TileMap.plan(edit self, names: [Text], limit: Int, preview_depth: Int, no
   if limit < 0 { fail :negative_limit }
   if preview_depth < 0 { fail :negative_depth }
   named = names.map(name => @view(name) else fail PlanError.no_such_view(name))
-  @requests.plan(useful_tiles(@store, named, preview_depth), limit, now)
+  @requests.plan(useful_tiles(@store, @requests.absent, named, preview_depth), limit, now)
 }
 
 // Returns the tiles that were started and not yet answered or canceled, in no particular order.
@@ -213,7 +213,12 @@ pub fn TileMap.report_failure(edit self, tile: Tile<n>, at: Int) {
   @requests.report_failure(tile, at)
 }
 
-// Forgets every failure, as when the network is back. Open requests stay open.
+// Closes a request for a tile that the server doesn't have. Plans load a coarser one in its place.
+// Does nothing if it has no open request.
+pub fn TileMap.report_absent(edit self, tile: Tile<n>) { @requests.report_absent(tile) }
+
+// Forgets every failure and absence, as when the network is back or a recording has grown. Open
+// requests stay open.
 pub fn TileMap.forget_reports(edit self) { @requests.forget_reports() }
 
 // The claims are written in terms of these definitions.

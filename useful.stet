@@ -1,12 +1,13 @@
 // Finds the tiles that are worth loading for some views.
 
 import ./cover { View, cover_view, has_gap, nearest_coarser }
-import ./grid { Tile }
+import ./grid { Grid, Tile }
 import ./store { Store }
 
 // Returns the useful tiles, most useful first. A Set keeps each where it's first added.
 pub fn useful_tiles<T: Owned, n>(
   store: Store<T, n>,
+  absent: Set<Tile<n>>,
   views: [View<n>],
   preview_depth: Int,
 ) -> Set<Tile<n>> {
@@ -15,8 +16,8 @@ pub fn useful_tiles<T: Owned, n>(
   var useful = Set<Tile<n>>(), after_previews = List<Tile<n>>()
   for view in views {
     for wanted in cover_view(store, view).fetch {
-      if preview_for(store, view, wanted, preview_depth) is some(tile) { useful.add(tile) }
-      after_previews.push(wanted)
+      if preview_for(store, absent, view, wanted, preview_depth) is some(tile) { useful.add(tile) }
+      if tile_for(store, absent, view, wanted) is some(tile) { after_previews.push(tile) }
     }
   }
 
@@ -24,9 +25,11 @@ pub fn useful_tiles<T: Owned, n>(
   useful
 }
 
-// Returns the preview of a tile to fetch, or none if that wouldn't fill part of a hole.
+// Returns the preview of a tile to fetch, or what takes its place if it's absent. There's none
+// unless the tile would fill part of a hole, so nothing coarser is stored there.
 fn preview_for<T: Owned, n>(
   store: Store<T, n>,
+  absent: Set<Tile<n>>,
   view: View<n>,
   wanted: Tile<n>,
   depth: Int,
@@ -37,5 +40,39 @@ fn preview_for<T: Owned, n>(
   cell = store.grid.clip(view.area, wanted) else never
   if nearest_coarser(store, cell, view.level) is not none { return none }
   if not has_gap(store, cell, view.level) { return none }
-  store.grid.tile_at(max(view.level - depth, 0), cell.low)
+  nearest_not_absent(store.grid, absent, max(view.level - depth, 0), cell.low)
+}
+
+// Returns a tile to fetch, or what takes its place if it's absent.
+fn tile_for<T: Owned, n>(
+  store: Store<T, n>,
+  absent: Set<Tile<n>>,
+  view: View<n>,
+  wanted: Tile<n>,
+) -> Tile<n>? {
+  require store.grid.has_level(view.level), wanted.level == view.level
+
+  if not absent.has(wanted) { return wanted }
+  cell = store.grid.clip(view.area, wanted) else never
+  coarser = try nearest_not_absent(store.grid, absent, view.level, cell.low)
+
+  // A complete finer set would hide the coarser tile, which would be removed and loaded for ever.
+  if store.has(coarser) or not has_gap(store, cell, view.level) { none } else { coarser }
+}
+
+// Returns the finest tile over a point that isn't absent, at a level or a coarser one.
+fn nearest_not_absent<n>(
+  grid: Grid<n>,
+  absent: Set<Tile<n>>,
+  level: Int,
+  point: [Int; n],
+) -> Tile<n>? {
+  require grid.has_level(level)
+
+  for coarser in reverse 0..level + 1 {
+    tile = grid.tile_at(coarser, point)
+    if not absent.has(tile) { return tile }
+  }
+
+  none
 }

@@ -45,6 +45,8 @@ test "moving a view cancels the requests that it has left behind" {
   moved = map.plan(["main"], limit: 3, preview_depth: 0, now: 0)
   expect in_order(moved.cancel) == [at(3, 0), at(3, 1)] and moved.start == [at(3, 3), at(3, 4)]
 
+  // A canceled request's report is ignored, and its tile can still be stored.
+  map.report_absent(at(3, 0))
   map.put(at(3, 1), 0)
   map.set_view("main", view_of(2, 30, 3))
   back = map.plan(["main"], limit: 3, preview_depth: 0, now: 0)
@@ -207,4 +209,59 @@ test "waits are exact at both ends of time" {
   expect plan_one(edit late, now: first) == waits_until(last)
   expect plan_one(edit late, now: last) == starts([at(3, 0)])
   expect plan_one(edit too_late, now: last) == starts([])
+}
+
+fn plan_four(edit map: TileMap<Int, 1>) -> Plan<1> {
+  map.plan(["main"], limit: 4, preview_depth: 2, now: 0)
+}
+
+test "an absent tile gives its place to a coarser one, until absences are forgotten" {
+  var map = map_of(view_of(0, 10, 3), stored: [at(0, 0)])
+  expect plan_four(edit map) == starts([at(3, 0)])
+  map.report_absent(at(3, 0))
+  expect plan_four(edit map) == starts([at(2, 0)])
+  map.report_absent(at(2, 0))
+  expect plan_four(edit map) == starts([at(1, 0)])
+  map.put(at(1, 0), 0)
+  expect plan_four(edit map) == starts([])
+  cover = map.cover(view_of(0, 10, 3))
+  expect cover.pieces.map(piece => piece.tile) == [at(1, 0)] and cover.fetch == [at(3, 0)]
+  expect map.unneeded() == [at(0, 0)]
+  map.forget_reports()
+  expect plan_four(edit map) == starts([at(3, 0)])
+}
+
+test "nothing is loaded for an absent tile while a complete finer set is shown" {
+  var map = map_of(view_of(0, 20, 2), stored: [at(3, 0), at(3, 1)])
+  expect plan_four(edit map) == starts([at(2, 0)])
+  map.report_absent(at(2, 0))
+  expect plan_four(edit map) == starts([])
+  map.remove(at(3, 1))
+  expect plan_four(edit map) == starts([at(0, 0), at(1, 0)])
+}
+
+test "nothing is loaded where every level is absent, until a tile has been stored" {
+  var map = map_of(view_of(0, 10, 1))
+  expect plan_four(edit map) == starts([at(0, 0), at(1, 0)])
+  map.report_absent(at(0, 0))
+  map.report_absent(at(1, 0))
+  expect plan_four(edit map) == starts([])
+  map.put(at(1, 0), 0)
+  map.remove(at(1, 0))
+  expect plan_four(edit map) == starts([at(1, 0)])
+}
+
+test "a plane is loaded on both sides of the origin" {
+  var map = TileMap<Int, 2>(Grid([256, 256], finest_level: 4))
+  corner = List.filled_by(5, level => Tile { level, position: [-1, -1] })
+  map.set_view("main", View { area: Area { low: [-10, -10], high: [0, 0] }, level: 4 })
+  expect map.plan(["main"], limit: 6, preview_depth: 9, now: 0) == starts([corner[0], corner[4]])
+  map.report_absent(corner[0])
+  map.report_absent(corner[4])
+  expect map.plan(["main"], limit: 6, preview_depth: 9, now: 0) == starts([corner[3]])
+  map.report_failure(corner[3], at: 0)
+  expect map.plan(["main"], limit: 6, preview_depth: 9, now: 0) == Plan<2> { ask_again_at: 1000 }
+  map.set_view("main", View { area: Area { low: [0, 0], high: [10, 10] }, level: 4 })
+  expect map.plan(["main"], limit: 6, preview_depth: 9, now: 0)
+    == starts([Tile { level: 0, position: [0, 0] }, Tile { level: 4, position: [0, 0] }])
 }
