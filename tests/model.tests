@@ -6,7 +6,7 @@ import tasks
 import tilemap { Area, Cover, Grid, Tile, TileMap, View }
 import ./work { small_budget }
 
-data World<n> {
+pub data World<n> {
   tile_size: [Int; n],
   split: [Int; n],
   finest_level: Int,
@@ -18,7 +18,7 @@ data World<n> {
 // The finest level's samples in one sample of a level.
 fn World.scale<n>(self, level: Int, axis: Int) -> Int { @split[axis].pow(@finest_level - level) }
 
-fn World.tile_over<n>(self, point: [Int; n], level: Int) -> Tile<n> {
+pub fn World.tile_over<n>(self, point: [Int; n], level: Int) -> Tile<n> {
   var position = point
   for axis in 0..n {
     position[axis] = point[axis].floor_div(@scale(level, axis)).floor_div(@tile_size[axis])
@@ -42,7 +42,7 @@ fn World.stack<n>(self, point: [Int; n]) -> List<Tile<n>> {
 }
 
 // The tile that each of a view's points should show.
-fn World.best<n>(self, view: View<n>) -> Map<[Int; n], Tile<n>?> {
+pub fn World.best<n>(self, view: View<n>) -> Map<[Int; n], Tile<n>?> {
   @best_at(view, points(view.area))
 }
 
@@ -65,7 +65,7 @@ fn World.best_at<n>(self, view: View<n>, spots: [[Int; n]]) -> Map<[Int; n], Til
   })
 }
 
-fn points<n>(area: Area<n>) -> List<[Int; n]> {
+pub fn points<n>(area: Area<n>) -> List<[Int; n]> {
   var all: List<[Int; n]> = [area.low]
   for axis in 0..n {
     var longer = List<[Int; n]>()
@@ -83,7 +83,7 @@ fn points<n>(area: Area<n>) -> List<[Int; n]> {
   all
 }
 
-fn check_cover<n>(world: World<n>, view: View<n>, cover: Cover<n>) {
+pub fn check_cover<n>(world: World<n>, view: View<n>, cover: Cover<n>) {
   var shown = Map<[Int; n], Tile<n>?>()
   for (area, tile) in cover.pieces.map(piece => (piece.area, some(piece.tile)))
       + cover.holes.map(hole => (hole, none)) {
@@ -149,13 +149,13 @@ fn check_unneeded<n>(
 }
 
 // Returns a point within `reach` of the center, so that tiles and views often overlap.
-fn near<n>(edit rng: random.Rng, center: [Int; n], reach: Int) -> [Int; n] {
+pub fn near<n>(edit rng: random.Rng, center: [Int; n], reach: Int) -> [Int; n] {
   var point = center
   for axis in 0..n { point[axis] += rng.below(2 * reach) - reach }
   point
 }
 
-fn random_view<n>(edit rng: random.Rng, world: World<n>, reach: Int) -> View<n> {
+pub fn random_view<n>(edit rng: random.Rng, world: World<n>, reach: Int) -> View<n> {
   low = near(edit rng, world.center, reach)
   var high = low
   for axis in 0..n { high[axis] += rng.below(reach + 2) }
@@ -218,7 +218,7 @@ test "a street map agrees with the model" (seed: u64, x: i32, y: i32) {
 }
 
 // Returns a grid of any shape, with up to as many levels as an Int has room for.
-fn random_world<n>(edit rng: random.Rng, reach: Int) -> World<n> {
+pub fn random_world<n>(edit rng: random.Rng, reach: Int) -> World<n> {
   var world = World { tile_size: [1; n], split: [1; n], finest_level: 0 }
   for axis in 0..n {
     world.tile_size[axis] = [1, 2, 3, 5, 255][rng.below(5)]
@@ -332,7 +332,7 @@ fn World.area_around<n>(self, edit rng: random.Rng, level: Int) -> Area<n> {
   area
 }
 
-fn World.to_map<n>(self) -> TileMap<Int, n> {
+pub fn World.to_map<n>(self) -> TileMap<Int, n> {
   var map = TileMap<Int, n>(Grid(@tile_size, @finest_level, @split))
   for tile, value in @stored { map.put(tile, value) }
   map
