@@ -1,6 +1,6 @@
 // Finds the tiles that are worth loading for some views.
 
-import ./cover { View, cover_view, has_gap, nearest_coarser }
+import ./cover { View, cover_view, has_gap, is_missing, nearest_coarser }
 import ./grid { Grid, Tile }
 import ./store { Store }
 
@@ -11,7 +11,8 @@ pub fn useful_tiles<T: Owned, n>(
   views: [View<n>],
   preview_depth: Int,
 ) -> Set<Tile<n>> {
-  require preview_depth >= 0, every view in views { store.grid.has_level(view.level) }
+  require preview_depth >= 0
+  proved require every view in views { store.grid.has_level(view.level) }
 
   var useful = Set<Tile<n>>(), after_previews = List<Tile<n>>()
   for view in views {
@@ -34,7 +35,8 @@ fn preview_for<T: Owned, n>(
   wanted: Tile<n>,
   depth: Int,
 ) -> Tile<n>? {
-  require store.grid.has_level(view.level), wanted.level == view.level, depth >= 0
+  require store.grid.has_level(view.level), depth >= 0
+  proved require is_missing(store, view, wanted)
 
   if depth == 0 or view.level == 0 { return none }
   cell = store.grid.clip(view.area, wanted) else never
@@ -50,7 +52,8 @@ fn tile_for<T: Owned, n>(
   view: View<n>,
   wanted: Tile<n>,
 ) -> Tile<n>? {
-  require store.grid.has_level(view.level), wanted.level == view.level
+  require store.grid.has_level(view.level)
+  proved require is_missing(store, view, wanted)
 
   if not absent.has(wanted) { return wanted }
   cell = store.grid.clip(view.area, wanted) else never

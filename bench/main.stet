@@ -18,6 +18,13 @@ fn screen(level: Int, pan: Int) -> View<2> {
   View { area: Area { low: [pan * scale, 0], high: [(pan + 3840) * scale, 2160 * scale] }, level }
 }
 
+// Plans for one view, and returns the number of open requests.
+fn plan(edit map: TileMap<Int, 2>, view: View<2>, limit: Int) -> Int {
+  map.set_view("planned", view)
+  _ = map.plan(["planned"], limit, preview_depth: 2, now: 0)
+  map.open_requests().size
+}
+
 fn main() {
   var map = TileMap<Int, 2>(Grid([256, 256], finest_level))
   map.put(Tile { level: 0, position: [0, 0] }, 0)
@@ -43,6 +50,21 @@ fn main() {
   world = map.grid().area_of(Tile { level: 0, position: [0, 0] })
   map.set_view("wide", View { area: world, level: 11 })
   timed("unneeded by a wide view that's coarser", 1, _ => map.unneeded().size)
+
+  timed("requests over a coarser level", 1000, pan => plan(edit map, screen(22, pan), 999))
+  timed("requests over a finer level", 1000, pan => plan(edit map, screen(19, pan), 999))
+  region = View { area: everything, level: 21 }
+  timed("requests for a region", 1, _ => plan(edit map, region, Int.max_value()))
+  for tile in map.open_requests() { map.report_absent(tile) }
+  timed("requests once those are absent", 1, _ => plan(edit map, region, Int.max_value()))
+  timed("requests beside those", 1000, pan => plan(edit map, screen(22, pan), 999))
+  timed("pieces and holes off the map", 1000, pan => {
+    cover = map.cover(screen(20, pan - 5000))
+    cover.pieces.size + cover.holes.size
+  })
+
+  timed("requests off the map", 1000, pan => plan(edit map, screen(20, pan - 5000), 999))
+  map.remove_view("planned")
   map.remove_view("wide")
 
   map.set_view("screen", screen(20, 0))

@@ -38,10 +38,16 @@ fn use_all<T: Owned, n>(take value: T) {
   map.set_view("window", View { area, level: 1 })
   cover = map.cover(map.view("window") else panic("the view is registered"))
   is_kept = map.has(tile) and map.get(tile) is not none and map.unneeded().is_empty()
+  first = map.plan(["window"], limit: 2, preview_depth: 1, now: 0)
+  for open in map.open_requests() { map.report_failure(open, at: 0) }
+  waiting = map.plan(["window"], limit: 0, preview_depth: 1, now: 0)
+  map.report_absent(tile)
+  map.forget_reports()
   map.remove_view("window")
   for unneeded in map.unneeded() { _ = map.remove(unneeded) }
   is_freed = map.size() == 0 and map.tiles().is_empty()
   Console.print("{cover.pieces.size} {area.is_empty()} {is_kept} {is_freed}")
+  Console.print("{first.start.size} {waiting.ask_again_at else 0}")
 }
 
 fn main() {
@@ -55,7 +61,11 @@ stet release
 out/main > printed
 diff - printed <<END
 2 false true true
+2 1000
 4 false true true
+2 1000
 8 false true true
+2 1000
 32 false true true
+2 1000
 END

@@ -11,6 +11,8 @@ sed 's/ in [^ ]*$//' "$work/timed" > "$work/answers"
 # The map has an overview and 1024 by 1024 tiles of level 20. A screen touches 15 by 9 tiles of its
 # level, 16 by 9 once it's panned, or 31 by 17 of the next. At level 10, one of those 135 has the
 # million inside it. They hide the overview from a view of just their region, but not of the world.
+# A finer tile that's absent gives its place to one of the million, so nothing is requested for it.
+# A screen that's off the map also requests previews, of which it touches 4 by 3.
 diff - "$work/answers" <<END
 tiles stored: $((1024 * 1024 + 1))
 pieces from the wanted level: $((16 * 9))
@@ -21,6 +23,13 @@ pieces past incomplete finer ones: $((16 * 9))
 tiles to fetch: $((2048 * 2048))
 unneeded by a wide view that's finer: 1
 unneeded by a wide view that's coarser: 0
+requests over a coarser level: $((16 * 9))
+requests over a finer level: $((16 * 9))
+requests for a region: $((2048 * 2048))
+requests once those are absent: 0
+requests beside those: $((16 * 9))
+pieces and holes off the map: $((16 * 9))
+requests off the map: $((16 * 9 + 4 * 3))
 unneeded tiles: $((1024 * 1024 + 1 - 15 * 9))
 tiles left after removing them: $((15 * 9))
 END

@@ -26,3 +26,24 @@ test "listing unneeded tiles is cheap, however wide a view is" {
   map.set_view("keep every street", View { area: world, level: 14 })
   expect tasks.isolated(limits: small_budget, () => map.unneeded()) == [elsewhere]
 }
+
+test "a plan is cheap, however many tiles are absent or have failed" {
+  var map = TileMap<Int, 1>(Grid([1], finest_level: 1))
+  map.set_view("main", View { area: Area { low: [0], high: [60_000] }, level: 1 })
+  for i, tile in map.plan(["main"], limit: 60_000, preview_depth: 0, now: 0).start {
+    if i % 2 == 0 { map.report_absent(tile) } else { map.report_failure(tile, at: 0) }
+  }
+
+  // Going through the reports in each of these would take 600 million steps.
+  started = tasks.isolated(limits: small_budget, () => {
+    var panned = copy map, count = 0
+    for pan in 60_000..70_000 {
+      panned.set_view("main", View { area: Area { low: [pan], high: [pan + 1] }, level: 1 })
+      count += panned.plan(["main"], limit: 1, preview_depth: 0, now: 0).start.size
+    }
+
+    count
+  })
+
+  expect started == 10_000
+}
