@@ -101,6 +101,6 @@ These are only tested:
 - The words of each refusal, and the numbers in a `NoSuchLevel` from a map (by examples alone).
 - That the built package copes with a million tiles (test/million_tiles.sh), and that a few tiles take little time and memory in `unneeded`, or in `cover` with an overview, however large the `split` (tests/model.tests). The times above aren't checked.
 - That a program which imports the package can be released, as can the example above (test/importers.sh).
-- That `stet prove` fails when a new public call could overflow or use a bad index, even if nothing calls it (test/new_calls.sh). guarded.stet sees to that.
+- That `stet prove` fails when a new public call could overflow or use a bad index, even if nothing calls it (test/new_calls.sh). tests/guarded.stet sees to that.
 
 Two facts that only a bug could break are checked at run time: that a tile's part of a view always gets a piece or a hole, and that a count of stored tiles fits in an Int. So is the stack, under a search for finer tiles that goes a few calls deeper for each level. `stet add` also counts some guards as unproved, because it doesn't use the claims that prove them.

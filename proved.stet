@@ -1,6 +1,6 @@
 // This file is only here for its proofs, and the package's users can't import it.
 
-// This covers the calls that are made below, and guarded.stet covers any that they leave out.
+// This covers the calls that are made below, and tests/guarded.stet covers any that they leave out.
 must only panic explicitly
 
 part proofs/removal

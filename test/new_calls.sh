@@ -10,7 +10,7 @@ cd "$work"
 
 # Takes a file, the kind of fault that should be reported, and the call to add.
 expect_refused() {
-  cp -R "$package"/*.stet "$package/proofs" .
+  cp -R "$package"/*.stet "$package/proofs" "$package/tests" .
   printf '\n%s\n' "$3" >> "$1"
   if stet prove > printed 2>&1 || ! grep -q "rejects 1 unproved guard ($2 1), in .*slip" printed; then
     cat printed
