@@ -73,7 +73,7 @@ proof fn cells_have_own_tiles<n>(grid: Grid<n>, cells: [Area<n>], area: Area<n>,
   claim cells.all_distinct(cell => grid.tile_over(level, cell.low))
 }
 
-proof fn tiles_nest_once<n>(grid: Grid<n>, level: Int, point: [Int; n]) {
+pub proof fn tiles_nest_once<n>(grid: Grid<n>, level: Int, point: [Int; n]) {
   require level > 0, grid.has_level(level)
 
   claim grid.tile_above(grid.tile_over(level, point)) == grid.tile_over(level - 1, point)
