@@ -42,11 +42,46 @@ pub fn Requests.new() -> Requests<n> { Requests { open: Set(), failures: Map(), 
 
 // Cancels the requests that aren't useful, and then starts useful tiles, in order, up to the limit.
 pub fn Requests.plan(edit self, useful: Set<Tile<n>>, limit: Int, now: Int) -> Plan<n> {
+  claim every tile: Tile<n> {
+    result.cancel.has(tile) == ((old @open).has(tile) and not useful.has(tile))
+  }
+
+  claim every tile in result.start { useful.has(tile) and (old self).is_ready(tile, now) }
+  claim @follows(old self, result, limit)
+  claim @open.size >= limit or every tile in useful { not @is_ready(tile, now) }
+  claim every tile in useful { @is_asked_in_time(tile, now, result.ask_again_at) }
+  claim if result.ask_again_at is some(time) {
+    any tile in useful { @wait_end(tile, now) == time }
+  }
+
   cancel = @open.keys().filter(tile => not useful.has(tile))
-  for tile in cancel { @open.swap_remove(tile) }
+  for done, tile in cancel {
+    invariant every other: Tile<n> {
+      @open.has(other) == ((old @open).has(other) and not cancel[..done].has(other))
+    }
+
+    @open.swap_remove(tile)
+  }
 
   var plan = Plan { cancel }
-  for tile in useful.keys() {
+  tiles = useful.keys()
+  for done, tile in tiles {
+    invariant every other: Tile<n> {
+      @open.has(other) == (plan.start.has(other) or ((old @open).has(other) and useful.has(other)))
+    }
+
+    invariant every started in plan.start {
+      useful.has(started) and (old self).is_ready(started, now)
+    }
+
+    invariant plan.start.all_distinct(started => started)
+    invariant plan.start.is_empty() or @open.size <= limit
+    invariant @open.size >= limit or every passed in tiles[..done] { not @is_ready(passed, now) }
+    invariant every passed in tiles[..done] { @is_asked_in_time(passed, now, plan.ask_again_at) }
+    invariant if plan.ask_again_at is some(time) {
+      any other in useful { @wait_end(other, now) == time }
+    }
+
     if @open.has(tile) { continue }
     if @failures.get(tile) is some(failure) and now < i128(failure.at) + failure.wait_ms {
       // No caller's time ever reaches the end of a wait that's beyond the range of an Int.
@@ -84,4 +119,50 @@ pub fn Requests.report_absent(edit self, tile: Tile<n>) {
 pub fn Requests.forget_reports(edit self) {
   @failures.clear()
   @absent.clear()
+}
+
+// The claims are written in terms of these definitions.
+
+// When a tile's wait will end, which may be beyond any Int, or none if it isn't waiting.
+pub spec fn Requests.wait_end(self, tile: Tile<n>, now: Int) -> Int? {
+  last = try @failures.get(tile)
+  if now < last.at + last.wait_ms and not @open.has(tile) { last.at + last.wait_ms } else { none }
+}
+
+// Whether a tile is neither open nor waiting.
+pub spec fn Requests.is_ready(self, tile: Tile<n>, now: Int) -> Bool {
+  not @open.has(tile) and @wait_end(tile, now) is none
+}
+
+// Whether a caller who asks again at `time` isn't late for the end of a tile's wait.
+pub spec fn Requests.is_asked_in_time(self, tile: Tile<n>, now: Int, time: Int?) -> Bool {
+  if @wait_end(tile, now) is some(end) and end <= Int.max_value() {
+    time is some(asked) and asked <= end
+  }
+}
+
+// Whether a plan closed and opened just the requests that it lists, and kept to a limit.
+pub spec fn Requests.follows(self, before: Requests<n>, plan: Plan<n>, limit: Int) -> Bool {
+  identical(@failures, before.failures)
+    and identical(@absent, before.absent)
+    and plan.cancel.all_distinct(tile => tile)
+    and plan.start.all_distinct(tile => tile)
+    and (plan.start.is_empty() or @open.size <= limit)
+    and every tile: Tile<n> {
+      @open.has(tile)
+        == (plan.start.has(tile) or (before.open.has(tile) and not plan.cancel.has(tile)))
+    }
+}
+
+pub spec fn Requests.knows_nothing_of(self, tile: Tile<n>) -> Bool {
+  not @open.has(tile) and not @failures.has(tile) and not @absent.has(tile)
+}
+
+pub spec fn Requests.differs_only_at(self, before: Requests<n>, tile: Tile<n>) -> Bool {
+  every other: Tile<n> {
+    other == tile
+      or (@open.has(other) == before.open.has(other)
+        and @failures.get(other) == before.failures.get(other)
+        and @absent.has(other) == before.absent.has(other))
+  }
 }

@@ -14,6 +14,7 @@ import ./shown { add_shown_tiles }
 import ./store { Store }
 import ./urgency { is_most_urgent_first }
 import ./useful { useful_tiles }
+import ./worth { is_useful_to }
 
 pub type Area<n> = area.Area<n>
 pub type Tile<n> = grid.Tile<n>
@@ -36,11 +37,13 @@ pub type TileMap<T: Owned, n> {
   internal readonly requests: Requests<n>,
 }
   claim every _, view in @views { @store.grid.has_level(view.level) }
+  claim every tile, _ in @store.values { @requests.knows_nothing_of(tile) }
 
 pub fn TileMap.new(take grid: Grid<n>) -> TileMap<T, n> {
   claim result.size() == 0 and identical(result.grid(), old grid)
   claim every tile: Tile<n> { result.get(tile) is none }
   claim every name: Text { result.view(name) is none }
+  claim every tile: Tile<n> { result.requests.knows_nothing_of(tile) }
 
   TileMap { store: Store(grid), views: Map(), requests: Requests() }
 }
@@ -80,6 +83,7 @@ pub fn TileMap.put(edit self, tile: Tile<n>, take value: T) -> ignorable T? fail
   }
 
   claim @differs_only_at(old self, tile)
+  claim @requests.differs_only_at(old @requests, tile)
 
   replaced = @store.put(tile, value)
   @requests.arrive(tile)
@@ -90,6 +94,7 @@ pub fn TileMap.put(edit self, tile: Tile<n>, take value: T) -> ignorable T? fail
 pub fn TileMap.remove(edit self, tile: Tile<n>) -> ignorable T? {
   claim not @has(tile) and identical(result, (old self).get(tile))
   claim @differs_only_at(old self, tile)
+  claim identical(@requests, old @requests)
 
   @store.remove(tile)
 }
@@ -198,28 +203,110 @@ pub fn TileMap.unneeded(self) -> List<Tile<n>> {
 // hole, it first starts a preview that's `preview_depth` levels coarser. `now` is in milliseconds.
 pub fn TileMap.plan(edit self, names: [Text], limit: Int, preview_depth: Int, now: Int) -> Plan<n>
     fails PlanError {
+  spec before = old self
+
+  claim terminates
+  claim fails == (limit < 0 or preview_depth < 0 or any name in names { @view(name) is none })
+  claim if fails { identical(self, before) }
+  claim @differs_only_in_requests(before)
+  claim if succeeds { @requests.follows(before.requests, result, limit) }
+  claim if succeeds {
+    every tile: Tile<n> {
+      result.cancel.has(tile)
+        == (before.requests.open.has(tile) and not before.is_useful(tile, names, preview_depth))
+    }
+  }
+
+  claim if succeeds {
+    every tile in result.start {
+      before.is_useful(tile, names, preview_depth)
+        and before.requests.is_ready(tile, now)
+        and @grid().has_level(tile.level)
+        and not @has(tile)
+        and not @requests.absent.has(tile)
+    }
+  }
+
+  claim if succeeds and @requests.open.size < limit {
+    every tile: Tile<n> {
+      if before.is_useful(tile, names, preview_depth) { not @requests.is_ready(tile, now) }
+    }
+  }
+
+  claim if succeeds {
+    every tile: Tile<n> {
+      if before.is_useful(tile, names, preview_depth) {
+        @requests.is_asked_in_time(tile, now, result.ask_again_at)
+      }
+    }
+  }
+
+  claim if succeeds and result.ask_again_at is some(time) {
+    any tile: Tile<n> {
+      before.is_useful(tile, names, preview_depth) and @requests.wait_end(tile, now) == time
+    }
+  }
+
   if limit < 0 { fail :negative_limit }
   if preview_depth < 0 { fail :negative_depth }
   named = names.map(name => @view(name) else fail PlanError.no_such_view(name))
-  @requests.plan(useful_tiles(@store, @requests.absent, named, preview_depth), limit, now)
+  useful = useful_tiles(@store, @requests.absent, named, preview_depth)
+  prove every tile: Tile<n> {
+    useful.has(tile) == before.is_useful(tile, names, preview_depth)
+  }
+
+  @requests.plan(useful, limit, now)
 }
 
 // Returns the tiles that were started and not yet answered or canceled, in no particular order.
-pub fn TileMap.open_requests(self) -> List<Tile<n>> { @requests.open.keys() }
+pub fn TileMap.open_requests(self) -> List<Tile<n>> {
+  claim every tile: Tile<n> { result.has(tile) == @requests.open.has(tile) }
+  claim result.all_distinct(tile => tile)
+
+  @requests.open.keys()
+}
 
 // Closes a request that failed at a time in milliseconds. The tile waits a second from then, and
 // twice as long after each further failure, up to a minute. Does nothing if it has no open request.
 pub fn TileMap.report_failure(edit self, tile: Tile<n>, at: Int) {
+  claim @differs_only_in_requests(old self) and @requests.differs_only_at(old @requests, tile)
+  claim not @requests.open.has(tile) and identical(@requests.absent, old @requests.absent)
+  claim if (old @requests).open.has(tile) {
+    @requests.failures.get(tile) is some(failure)
+      and failure.at == at
+      and failure.wait_ms == match (old @requests).failures.get(tile) {
+        some(last) => min(2 * last.wait_ms, 60_000)
+        none => 1000
+      }
+  } else {
+    identical(self, old self)
+  }
+
   @requests.report_failure(tile, at)
 }
 
 // Closes a request for a tile that the server doesn't have. Plans load a coarser one in its place.
 // Does nothing if it has no open request.
-pub fn TileMap.report_absent(edit self, tile: Tile<n>) { @requests.report_absent(tile) }
+pub fn TileMap.report_absent(edit self, tile: Tile<n>) {
+  claim @differs_only_in_requests(old self) and @requests.differs_only_at(old @requests, tile)
+  claim not @requests.open.has(tile) and identical(@requests.failures, old @requests.failures)
+  claim if (old @requests).open.has(tile) {
+    @requests.absent.has(tile)
+  } else {
+    identical(self, old self)
+  }
+
+  @requests.report_absent(tile)
+}
 
 // Forgets every failure and absence, as when the network is back or a recording has grown. Open
 // requests stay open.
-pub fn TileMap.forget_reports(edit self) { @requests.forget_reports() }
+pub fn TileMap.forget_reports(edit self) {
+  claim @differs_only_in_requests(old self) and identical(@requests.open, old @requests.open)
+  claim @requests.failures.is_empty() and @requests.absent.is_empty()
+
+  @requests.forget_reports()
+}
 
 // The claims are written in terms of these definitions.
 
@@ -231,5 +318,17 @@ pub spec fn TileMap.differs_only_at(self, before: TileMap<T, n>, tile: Tile<n>) 
 
 pub spec fn TileMap.differs_only_in_view(self, before: TileMap<T, n>, name: Str) -> Bool {
   identical(@store, before.store)
+    and identical(@requests, before.requests)
     and every other: Text { other == name or @view(other) == before.view(other) }
+}
+
+// Whether the tiles and views are the same, which are all that `cover` and `unneeded` read.
+pub spec fn TileMap.differs_only_in_requests(self, before: TileMap<T, n>) -> Bool {
+  identical(@store, before.store) and identical(@views, before.views)
+}
+
+pub spec fn TileMap.is_useful(self, tile: Tile<n>, names: [Text], depth: Int) -> Bool {
+  any name in names {
+    @view(name) is some(view) and is_useful_to(@store, @requests.absent, view, depth, tile)
+  }
 }
