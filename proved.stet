@@ -3,12 +3,14 @@
 // This covers the calls that are made below, and tests/guarded.stet covers any that they leave out.
 must only panic explicitly
 
-part proofs/removal
+part proofs/loading, proofs/removal
 
 import ./best { best_tile, coarser_tile, finer_tile, has_complete_set, is_shown }
-import ./cover { is_missing, lists_missing, shows_best, times_covered }
+import ./cover { is_missing, lists_missing, share_coarser_tile, shows_best, times_covered }
 import ./store { Store }
 import ./tilemap { Cover, Grid, Tile, TileMap, View }
+import ./useful { stand_in_is_over }
+import ./worth { fetch_place, is_useful_to, preview_place, stand_in, would_fill_hole }
 
 // Removing any of the tiles that are listed as unneeded, in any order, leaves a registered view as
 // it was. This returns the view's covers from before and after.
@@ -50,6 +52,71 @@ spec fn has_hole_at<n>(cover: Cover<n>, point: [Int; n]) -> Bool {
   any hole in cover.holes { hole.holds(point) }
 }
 
+// Any tile that a plan starts is drawn by a named view if it arrives at once. This returns whether
+// the plan started the given tile.
+fn plan_and_store<n>(
+  edit map: TileMap<Int, n>,
+  names: [Text],
+  limit: Int,
+  depth: Int,
+  now: Int,
+  tile: Tile<n>,
+) -> Bool {
+  claim succeeds
+  claim if succeeds and result {
+    any name in names {
+      map.view(name) is some(view) and is_shown(map.store, view, tile)
+    }
+  }
+
+  plan = map.plan(names, limit, depth, now) catch _ { return false }
+  if not plan.start.has(tile) { return false }
+  map.put(tile, 0)
+  spec before = old map
+  prove every name in names {
+    if before.view(name) is some(view)
+        and is_useful_to(before.store, before.requests.absent, view, depth, tile) {
+      is_shown(map.store, view, tile)
+    }
+  } by {
+    if before.view(name) is some(view) {
+      useful_tile_shows(before.store, map.store, before.requests.absent, view, depth, tile)
+    }
+  }
+
+  true
+}
+
+// Removing any of the tiles that are listed as unneeded leaves the requests as they were, and the
+// same tiles useful to each registered view.
+fn remove_unneeded_while_loading<n>(
+  edit map: TileMap<Int, n>,
+  name: Str,
+  depth: Int,
+  chosen: [Tile<n>],
+) {
+  spec before = old map
+
+  claim identical(map.requests, before.requests) and map.view(name) == before.view(name)
+  claim if map.view(name) is some(view) {
+    every tile: Tile<n> {
+      is_useful_to(map.store, map.requests.absent, view, depth, tile)
+        == is_useful_to(before.store, before.requests.absent, view, depth, tile)
+    }
+  }
+
+  view = map.view(name) else return
+  unneeded = map.unneeded()
+  prove every tile in unneeded { not is_shown(map.store, view, tile) }
+  for tile in chosen {
+    invariant keeps_shown(before.store, map.store, view)
+
+    if unneeded.has(tile) { map.remove(tile) }
+  }
+
+  proof useful_tiles_stay(before.store, map.store, before.requests.absent, view, depth)
+}
+
 // Generic code is proved for each number of dimensions that it's used with, so these use the whole
 // package with one to four. A method that `use_all` leaves out is proved with a few sizes of
 // the compiler's choosing.
@@ -67,7 +134,8 @@ fn use_all<n>(grid: Grid<n>, tile: Tile<n>, view: View<n>) {
   map.put(tile, 0)
   map.set_view("view", View { ..view, area: view.area.overlap(grid.area_of(tile)) })
   _ = remove_unneeded(edit map, "view", [tile])
-  _ = (map.plan(["view"], limit: 1, preview_depth: 1, now: 0), map.open_requests())
+  remove_unneeded_while_loading(edit map, "view", depth: 1, chosen: [tile])
+  _ = (plan_and_store(edit map, ["view"], limit: 1, depth: 1, now: 0, tile), map.open_requests())
   map.report_failure(tile, at: 0)
   map.report_absent(tile)
   map.forget_reports()
