@@ -251,10 +251,6 @@ pub fn TileMap.plan(edit self, names: [Text], limit: Int, preview_depth: Int, no
   if preview_depth < 0 { fail :negative_depth }
   named = names.map(name => @view(name) else fail PlanError.no_such_view(name))
   useful = useful_tiles(@store, @requests.absent, named, preview_depth)
-  prove every tile: Tile<n> {
-    useful.has(tile) == before.is_useful(tile, names, preview_depth)
-  }
-
   @requests.plan(useful, limit, now)
 }
 

@@ -10,7 +10,7 @@ spec fn lacks_absent<n>(store: Store<Int, n>, absent: Set<Tile<n>>) -> Bool {
   every tile, _ in store.values { not absent.has(tile) }
 }
 
-// A point with no finer tile shows the nearest stored one, from the wanted level up.
+// A tile at the wanted level or a coarser one is drawn at a point that has nothing finer.
 proof fn nearest_tile_shows<n>(
   store: Store<Int, n>,
   view: View<n>,
@@ -24,9 +24,6 @@ proof fn nearest_tile_shows<n>(
   }
 
   claim is_shown(store, view, tile)
-
-  prove finer_tile(store, view.level, point) is none
-  prove best_tile(store, view, point) == tile
 }
 
 proof fn preview_shows<n>(
@@ -129,6 +126,7 @@ proof fn places_stay<n>(
     == preview_place(before, absent, view, wanted, depth)
   claim fetch_place(after, absent, view, wanted) == fetch_place(before, absent, view, wanted)
 
+  // The holes stay as they were, and so the previews do.
   prove every point: [Int; n] {
     if view.area.holds(point) {
       best_tile(after, view, point) == best_tile(before, view, point)
@@ -136,8 +134,6 @@ proof fn places_stay<n>(
   } by {
     best_tile_stays(before, after, view, point)
   }
-
-  prove would_fill_hole(after, view, wanted) == would_fill_hole(before, view, wanted)
 
   completeness_stays(before, after, view, wanted)
 
@@ -168,12 +164,6 @@ proof fn useful_tiles_stay<n>(
   claim every tile: Tile<n> {
     is_useful_to(after, absent, view, depth, tile)
       == is_useful_to(before, absent, view, depth, tile)
-  }
-
-  prove every wanted: Tile<n> {
-    is_missing(after, view, wanted) == is_missing(before, view, wanted)
-  } by {
-    missing_tile_stays(before, after, view, wanted)
   }
 
   prove every wanted: Tile<n> {

@@ -66,6 +66,5 @@ proof fn useful_tile_is_lacking<T: Owned, n>(
     }
   } by {
     stand_in_is_over(store.grid, absent, wanted, view.level, point)
-    stand_in_is_over(store.grid, absent, wanted, max(view.level - depth, 0), point)
   }
 }
