@@ -31,14 +31,7 @@ None.
 - With no view registered, every stored tile is unneeded. Nothing is ever removed unless the caller removes it.
 - A grid is refused if a tile has no samples, if a split is below 1 or no axis divides, if the finest level is negative, or if a tile at level 0 would span more samples than an Int can count.
 - `area_of` fails with `TooFarOut` for a tile with an edge beyond the range of an Int. Such a tile can still be stored, fetched and drawn.
-- A plan's useful tiles are the previews and then the tiles to fetch, each at its first place. Each group goes view by view as named, and follows that view's list to fetch.
-- A tile to fetch that would fill part of a hole has a preview: the tile over it that's coarser by the depth, or at level 0 if that's nearer. There are none at depth 0, or for a view at level 0.
-- An absent tile gives its place to the nearest coarser one that isn't absent. The place is dropped if there's no such tile, if it's stored, or if a complete finer set is shown there.
-- A plan cancels just the open requests that are no longer useful. Then it starts useful tiles in order, passing over those that are open or waiting, while fewer than the limit are open.
-- A plan with an unknown name, or a negative limit or depth, is refused and changes nothing. If several are wrong, the limit is reported first, then the depth, and then the first unknown name.
-- A plan costs about as much as covering the named views, however wide the others are and however many tiles are absent.
-- Storing a tile closes its request, and clears its failures and absence. A report of failure or absence closes a request, and is ignored if there's none.
-- A tile that fails waits 1,000 ms, and twice as long after each further failure, up to 60,000 ms. A plan gives the earliest time at which a useful tile's wait will end.
+- If several things are wrong with a plan, the limit is reported first, then the depth, and then the first unknown name. A view may be named twice.
 - A tile keeps its failures when its request is canceled, and while no view wants it. Forgetting clears those of a tile that's open too, so its next wait is 1,000 ms.
 - Times may be negative, and needn't be in order. A tile is waiting at any time before its last wait ends, unless it's open.
 - A wait that would end beyond the range of an Int lasts until the tile is stored or failures are forgotten. It gives no time to ask again.

@@ -1,5 +1,5 @@
 # tilemap
-A map of tiles, keyed by zoom level and position, for viewers of maps, huge pictures and long recordings. Store tiles as they arrive, in any number of dimensions. For an area and a wanted level, it says which part of which tile to draw where, and which tiles to fetch. It also lists the tiles that no view needs. It does no drawing or fetching itself.
+A map of tiles, keyed by zoom level and position, for viewers of maps, huge pictures and long recordings. Store tiles as they arrive, in any number of dimensions. For an area and a wanted level, it says which part of which tile to draw where, and which tiles to fetch. It also plans which requests to start and cancel, and lists the tiles that no view needs. It does no drawing or fetching itself, and reads no clock.
 
 Add it to a project with `stet add DIR local/tilemap`, where DIR is this folder.
 
@@ -21,10 +21,14 @@ fn main() {
   }
 
   for hole in cover.holes { Console.print("clear {hole.low} to {hole.high}") }
-  for tile in cover.fetch { Console.print("fetch {tile.position} of level {tile.level}") }
 
-  // Only a registered view keeps its tiles needed.
+  // Only a registered view is loaded, and keeps its tiles needed.
   map.set_view("window", view)
+  plan = map.plan(["window"], limit: 6, preview_depth: 2, now: 0)
+  for tile in plan.cancel { Console.print("cancel {tile.position} of level {tile.level}") }
+  for tile in plan.start { Console.print("fetch {tile.position} of level {tile.level}") }
+  if plan.ask_again_at is some(time) { Console.print("plan again at {time} ms") }
+
   for tile in map.unneeded() {
     if map.remove(tile) is some(pixels) { Console.print("free {pixels}") }
   }
@@ -36,7 +40,7 @@ draw overview [64, 0] to [100, 50] at [256, 0]
 fetch [1, 0] of level 2
 free far corner
 ```
-demo/main.stet is a viewer that zooms in and out on a slow connection.
+demo/main.stet is a viewer that zooms in and out on a slow connection, and loads by plans.
 
 ## Levels and areas
 Level 0 is the coarsest. Every tile has the same number of samples (pixels, say), and divides in two along each axis at the next level. `split` changes that, so a spectrogram that zooms ten times in time alone is `Grid([1000, 512], finest_level: 5, split: [10, 1])`.
@@ -50,6 +54,10 @@ An area is always counted in samples of the finest level, from `low` up to but n
 | `cover(view)` | Returns the `pieces` to draw, the `holes` and the tiles to `fetch`. |
 | `set_view(name, view)`, `view(name)`, `remove_view(name)` | Register or move a view, read it and forget it. |
 | `unneeded()` | Lists the stored tiles that no registered view draws. |
+| `plan(names, limit, preview_depth, now)` | Returns the requests to `cancel`, the tiles to `start` and a time, `ask_again_at`. |
+| `open_requests()` | Lists the tiles that were started and not yet answered or canceled. |
+| `report_failure(tile, at)`, `report_absent(tile)` | Close a request that brought no tile. |
+| `forget_reports()` | Forgets all failures and absences. |
 | `grid().area_of(tile)` | Returns the samples that a tile spans, such as the range of a recording to load. |
 
 A level that the grid lacks fails with `NoSuchLevel`.
@@ -65,10 +73,30 @@ For each tile of the wanted level that the area touches, the first of these that
 
 A coarse tile is unneeded once better ones hide it. To keep an overview as a fallback, register a view of the whole picture at level 0.
 
+## Loading
+Call `plan` when a view moves, when a request is answered, and at `ask_again_at`. Name the registered views to load, most important first. Times are whole milliseconds on a clock of your own. An unknown name, or a negative limit or depth, fails with a `PlanError` and changes nothing.
+
+These tiles are useful, in order, and each counts at its first place:
+1. Previews. Each tile to fetch that would fill part of a hole has one: the tile over it that's coarser by `preview_depth`, or at level 0 if that's nearer. There are none at depth 0, or for a view at level 0.
+2. The tiles to fetch.
+
+Each group goes view by view, and follows that view's `fetch`. An absent tile gives its place to the nearest coarser tile that isn't absent. The place is dropped if there's no such tile, if it's stored, or if a complete finer set is shown there.
+
+A plan cancels the open requests that are no longer useful, which closes them. That includes those of a view that it doesn't name, so load all your views with one call. Then it starts useful tiles in order, passing over those that are open or waiting, while fewer than `limit` are open.
+
+Answer each request in one of three ways:
+- `put` stores the tile. Requested or not, that closes its request and clears its failures and absence.
+- `report_failure` makes the tile wait 1,000 ms from the time that you give. Each further failure doubles its wait, up to 60,000 ms. `ask_again_at` is the earliest time at which a useful tile's wait will end, or none if none is waiting.
+- `report_absent` says that the server has no such tile, so it isn't started again.
+
+A report is ignored if the tile has no open request. Call `forget_reports` when the network is back or a recording has grown. It leaves open requests alone. Until then, each failed or absent tile takes a little memory.
+
 ## Speed
 `cover` takes time and memory for each wanted tile that the area touches, and time for the stored finer tiles that it looks through where one is missing. Nothing limits that, so asking for a whole world at street level will run out of memory. Where there are finer tiles but no coarser one, it also goes through every part of the tiles that they lie in, and each absent part is a hole of its own. With a large `split` that can be millions, so store an overview first.
 
 `unneeded` goes by the stored tiles, however wide a view is. So you can register a view just to keep a whole region.
+
+`plan` takes one to a few times as long as covering the views that it names, plus a step for each open request. Other views cost it nothing, and nor do reports about tiles elsewhere. So don't name a view that's too wide to cover.
 
 With a million tiles stored on 23 levels, bench/main.stet measured these:
 
@@ -81,6 +109,9 @@ With a million tiles stored on 23 levels, bench/main.stet measured these:
 | Listing a million unneeded tiles | 7 ms |
 | Listing unneeded tiles when a wide view uses the million | 0.2 to 0.4 s |
 | Listing four million tiles to fetch | 1.4 s, and 1 GB |
+| Planning for a 4K screen that's drawn from a coarser level or the next finer one, or is all holes | 19, 83 or 63 µs |
+| Planning for the first of those, with four million tiles absent | 21 µs |
+| Starting four million requests, or finding that they're all absent | 1.4 or 1.8 s |
 
 ## What's proved
 These are proved for every grid in one to four dimensions, with Int as the stored value. The proofs don't reach more dimensions, and other stored types are covered by a few examples.
@@ -90,17 +121,24 @@ These are proved for every grid in one to four dimensions, with Int as the store
 - A piece's `source` is its area's offset from the tile's corner, divided in floats by the size of one of that tile's samples, and cut off at the tile's edge. It's never outside the tile, backward or a NaN. In a tile that spans more than about 2^52 samples, rounding can take away its width, or leave it just short of the edge.
 - `fetch` has just the tiles of the wanted level that the area touches and that aren't stored, once each, in the order given above (urgency.stet). Nothing is promised of tiles that are equally blurry and equally central.
 - `unneeded` lists just the stored tiles that no registered view draws, once each. After any of them are removed, each point of a registered view has the same tile or is still a hole, and the same tiles are to be fetched (proved.stet).
-- A new map has no tiles or views. Storing or removing a tile, or setting or removing a view, changes no other tile or view. `get`, `has`, `tiles` and `size` agree with each other.
+- A plan cancels just the open requests that aren't useful (worth.stet). It only starts useful tiles, once each, and none that's stored, open, waiting or absent, or beyond the limit. If it leaves room, every useful tile is open or waiting. The open requests change just as it says.
+- `ask_again_at` is the earliest end of a useful tile's wait. A wait that ends beyond the range of an Int doesn't count.
+- Any tile that a plan starts is drawn by a named view if it's stored at once (proved.stet).
+- Plans and reports change no stored tile or view, which are all that `cover` and `unneeded` read. Removing unneeded tiles changes no request, failure or absence, and leaves the same tiles useful.
+- A plan is refused just for an unknown name or a negative limit or depth, and then nothing changes.
+- A stored tile has no request, failure or absence. A report closes its tile's request and records the wait or absence given above, or changes nothing if there's no request. Neither affects another tile. `forget_reports` clears every failure and absence, and no request.
+- A new map has no tiles, views or requests. Storing or removing a tile, or setting or removing a view, changes no other tile or view. `get`, `has`, `tiles` and `size` agree with each other.
 - Every valid grid is accepted, and any other is refused with the right reason. A tile or a view is refused for its level just when the grid lacks that level.
 - `area_of` returns just the samples that lie in a tile, unless an edge is beyond the range of an Int, and then it fails with `TooFarOut`.
-- No index is out of range, no sum overflows and nothing is divided by zero. `cover` and `unneeded` come to an end, though nothing is proved about their time or memory.
+- No index is out of range, no sum overflows and nothing is divided by zero. `cover`, `unneeded` and `plan` come to an end, though nothing is proved about their time or memory.
 
 These are only tested:
 - That removing unneeded tiles also keeps the shapes and order of the pieces and holes, and the order of ties in `fetch`. That's tested by examples, and while the package is compared with a sample-by-sample model (tests/model.tests). The model also checks covers and unneeded tiles, on small grids in one to four dimensions, and in one to three on grids as deep and as far out as an Int allows.
+- The order in which tiles are started, and so which get the room under a limit. Also that removing unneeded tiles keeps that order, and that loading ends, with no tile answered twice. Those are tested while plans are compared with a slow model (tests/plan_model.tests), in one to three dimensions.
 - That an area isn't cut into more pieces and holes than the tiles call for (by examples and counts alone). The proofs would allow a piece for each sample.
-- The words of each refusal, and the numbers in a `NoSuchLevel` from a map (by examples alone).
-- That the built package copes with a million tiles (test/million_tiles.sh), and that a few tiles take little time and memory in `unneeded`, or in `cover` with an overview, however large the `split` (tests/model.tests). The times above aren't checked.
+- The words of each refusal, which `PlanError` a plan fails with, and the numbers in a `NoSuchLevel` from a map (by examples alone).
+- That the built package copes with a million tiles (test/million_tiles.sh), and that a few tiles take little time and memory in `unneeded`, or in `cover` with an overview, however large the `split` (tests/model.tests). Also that a plan is cheap beside a very wide view, or many failed and absent tiles (tests/plans.tests, tests/work.tests). The times above aren't checked.
 - That a program which imports the package can be released, as can the example above (test/importers.sh).
-- That `stet prove` fails when a new public call could overflow or use a bad index, even if nothing calls it (test/new_calls.sh). tests/guarded.stet sees to that.
+- That `stet prove` fails when a new public call could overflow or use a bad index, even if nothing calls it (test/new_calls.sh). tests/guarded.stet sees to that, at a few numbers of dimensions. To have a call proved in all of one to four, add it to `use_all` in proved.stet.
 
 Two facts that only a bug could break are checked at run time: that a tile's part of a view always gets a piece or a hole, and that a count of stored tiles fits in an Int. So is the stack, under a search for finer tiles that goes a few calls deeper for each level. `stet add` also counts some guards as unproved, because it doesn't use the claims that prove them.
