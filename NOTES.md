@@ -1,7 +1,7 @@
 # Notes
 
 ## Open questions about the spec
-None.
+- **May a trim remove a tile that a registered view draws?** The ticket on trimming doesn't say, and none of its cases does it. For now it never does, so the store stays over a budget that's too small for the views. Otherwise each plan would fetch what the last trim removed, and loading would never end (rule 10). Such a tile is also passed over when newer spare ones can go in its place, since removing it would blur the screen or leave a hole. If the budget has to be a hard limit, rules 10 and 15 need to change.
 
 ## Rules that must always hold
 1. Every spot of the area that I ask for is in exactly one piece or hole, and nothing outside it is.
@@ -10,12 +10,15 @@ None.
 4. I never get a hole where a stored tile has something to show.
 5. I'm told to fetch just the tiles that my area lacks at my level, once each, and the most useful first.
 6. Removing tiles that are listed as unneeded never changes a registered view, and every tile that no view uses is listed.
-7. A stored tile stays as I stored it until I replace or remove it.
+7. A stored tile stays as I stored it until I replace or remove it, or a trim hands it back.
 8. I can release a program that imports the package, whatever I store and in any number of dimensions.
 9. No tile is started while it's stored, open, waiting or absent, or beyond my limit. No room is left unused while a useful tile could start.
-10. Every tile that I'm told to start would be drawn by a named view if it arrived at once. So while the views stay still and nothing fails, loading ends, even if I keep removing unneeded tiles.
+10. Every tile that I'm told to start would be drawn by a named view if it arrived at once. So while the views stay still and nothing fails, loading ends, even if I keep removing unneeded tiles, or trimming to any budget.
 11. Plans and reports never change a cover or the unneeded tiles, and removing unneeded tiles never changes a plan.
 12. A public call that could overflow or use a bad index fails a check, whether or not anyone has listed it.
+13. A trim never removes more tiles than it takes to reach my budget.
+14. Each tile that a trim removes comes back to me once, with the value that I last stored for it. Every other tile stays as it was.
+15. A trim only removes unneeded tiles, so it never changes a registered view or a plan.
 
 ## Other rules
 - A set of finer tiles is complete if it covers the part of the missing tile that lies in the requested area. It needn't cover the whole tile, and may mix levels. So a pan can switch a missing tile from finer tiles to a coarser one.
@@ -28,10 +31,13 @@ None.
 - A `source` is floats, and not exact. It's rounded, but never past its tile's edge. In a tile that spans more than about 2^52 samples, a small piece's `source` may have no width, and a whole tile's may end just short of the edge, as at 999.9999999999999 of 1000.
 - In `fetch`, a tile is as blurry as the worst that's shown for it, so one that would fill any part of a hole comes first. Its distance from the middle is that of its part of the area, on the axis where that's greatest.
 - A view above the finest level is refused, and not rounded down to it.
-- With no view registered, every stored tile is unneeded. Nothing is ever removed unless the caller removes it.
+- With no view registered, every stored tile is unneeded. Nothing is ever removed unless the caller removes it or trims.
 - A grid is refused if a tile has no samples, if a split is below 1 or no axis divides, if the finest level is negative, or if a tile at level 0 would span more samples than an Int can count.
 - `area_of` fails with `TooFarOut` for a tile with an edge beyond the range of an Int. Such a tile can still be stored, fetched and drawn.
 - If several things are wrong with a plan, the limit is reported first, then the depth, and then the first unknown name. A view may be named twice.
 - A tile keeps its failures when its request is canceled, and while no view wants it. Forgetting clears those of a tile that's open too, so its next wait is 1,000 ms.
 - Times may be negative, and needn't be in order. A tile is waiting at any time before its last wait ends, unless it's open.
 - A wait that would end beyond the range of an Int lasts until the tile is stored or failures are forgotten. It gives no time to ask again.
+- A trim removes unneeded tiles, oldest first, until the store is within the budget or none is left. It hands them back in that order. A negative budget is refused, and changes nothing.
+- Age goes by the order in which tiles were last stored, and nothing else changes it. So a tile that a trim passed over keeps its age, and so does one whose view has just moved off it.
+- A trim leaves open requests, failures and absences alone. The map doesn't remember the budget.
