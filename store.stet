@@ -1,10 +1,13 @@
-// The tiles on hand, and an index of where the finer ones are.
+// The tiles on hand, their ages, and an index of where the finer ones are.
 
+import ./ages { Ages }
 import ./grid { Grid, NoSuchLevel, Tile }
 
 pub type Store<T: Owned, n> {
   pub readonly grid: Grid<n>,
   pub readonly values: Map<Tile<n>, T>,
+  // It has a slot for each position in `values`.
+  ages: Ages,
   // For any tile, stored or not, the number of finer tiles that are stored inside it. Zeros are
   // left out. It lets a search for finer tiles skip every branch that has none.
   finer_counts: Map<Tile<n>, Int>,
@@ -16,7 +19,7 @@ pub type Store<T: Owned, n> {
   }
 
 pub fn Store.new(take grid: Grid<n>) -> Store<T, n> {
-  Store { grid, values: Map(), finer_counts: Map() }
+  Store { grid, values: Map(), ages: Ages(), finer_counts: Map() }
 }
 
 pub fn Store.has(self, tile: Tile<n>) -> Bool { @values.has(tile) }
@@ -27,17 +30,35 @@ pub fn Store.has_finer(self, tile: Tile<n>) -> Bool {
   @finer_counts.has(tile)
 }
 
+// Returns up to `count` tiles, oldest first, and passes over those that are to be kept.
+pub fn Store.oldest(self, count: Size, kept: Set<Tile<n>>) -> List<Tile<n>> {
+  var tiles = List<Tile<n>>(), next = @ages.oldest()
+  while tiles.size < count and next is some(slot) {
+    tile = @values.key_at(slot)
+    if not kept.has(tile) { tiles.push(tile) }
+    next = @ages.next(slot)
+  }
+
+  tiles
+}
+
 pub fn Store.put(edit self, tile: Tile<n>, take value: T) -> T? fails NoSuchLevel {
   @grid.check_level(tile.level)
   replaced = @values.put(tile, value)
-  if replaced is none { count_in_ancestors(edit @finer_counts, @grid, tile, 1) }
+  if replaced is none {
+    @ages.push()
+    count_in_ancestors(edit @finer_counts, @grid, tile, 1)
+  } else {
+    @ages.renew(@values.position(tile) else never)
+  }
+
   replaced
 }
 
 pub fn Store.remove(edit self, tile: Tile<n>) -> T? {
-  value = try @values.swap_remove(tile)
+  @ages.swap_remove(try @values.position(tile))
   count_in_ancestors(edit @finer_counts, @grid, tile, -1)
-  value
+  @values.swap_remove(tile)
 }
 
 fn count_in_ancestors<n>(
