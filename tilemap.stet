@@ -29,6 +29,12 @@ pub type Source<n> = cover.Source<n>
 pub type Plan<n> = requests.Plan<n>
 pub type PlanError = requests.PlanError
 
+pub data NegativeBudget {}
+
+NegativeBudget is Shown {
+  fn text(self) -> Text { "a budget of tiles can't be negative" }
+}
+
 // Holds a value of type T, such as a picture or a texture, for each tile of an n-dimensional grid
 // that has arrived.
 pub type TileMap<T: Owned, n> {
@@ -180,6 +186,25 @@ pub fn TileMap.unneeded(self) -> List<Tile<n>> {
   claim result.all_distinct(tile => tile)
   claim terminates
 
+  needed = @needed()
+  @tiles().filter(tile => not needed.has(tile))
+}
+
+// Removes unneeded tiles, oldest first, until no more than `budget` tiles are stored, and returns
+// them with their values in that order. A tile that a registered view uses is never removed, so the
+// map stays over a budget that's too small for its views.
+pub fn TileMap.trim(edit self, budget: Int) -> ignorable List<(Tile<n>, T)> fails NegativeBudget {
+  if budget < 0 { fail NegativeBudget {} }
+  if @size() <= budget { return [] }
+  oldest = @store.oldest(@size() - budget, kept: @needed())
+  oldest.map(tile => (tile, @remove(tile) else never))
+}
+
+fn TileMap.needed(self) -> Set<Tile<n>> {
+  claim every tile: Tile<n> {
+    result.has(tile) == any _, view in @views { is_shown(@store, view, tile) }
+  }
+
   var needed = Set<Tile<n>>()
   for _, view in @views {
     invariant every tile in needed {
@@ -195,7 +220,7 @@ pub fn TileMap.unneeded(self) -> List<Tile<n>> {
     add_shown_tiles(edit needed, @store, view)
   }
 
-  @tiles().filter(tile => not needed.has(tile))
+  needed
 }
 
 // Returns the requests to cancel and the tiles to start, so as to load the named views, most
