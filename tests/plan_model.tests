@@ -99,10 +99,13 @@ fn check_plan<n>(
     if rng.below(4) > 0 { smaller.remove(tile) }
   }
 
+  var trimmed = copy map
+  trimmed.trim(rng.below(map.size() + 1))
+
   plan = ask(edit map, query)
   expect plan.start == expected.start and plan.ask_again_at == expected.ask_again_at
   expect Set.of(plan.cancel) == Set.of(expected.cancel) and plan.cancel.size == expected.cancel.size
-  expect ask(edit smaller, query) == plan
+  expect ask(edit smaller, query) == plan and ask(edit trimmed, query) == plan
 
   for tile in plan.start {
     var arrived = copy map
@@ -113,9 +116,14 @@ fn check_plan<n>(
   }
 }
 
-// Answers requests in any order, while removing every unneeded tile. No tile may be answered twice,
-// and there are only so many, so loading ends.
-fn check_loading_ends<n>(take map: TileMap<Int, n>, query: Query, edit rng: random.Rng) {
+// Answers requests in any order, while trimming to a budget, or else removing every unneeded tile.
+// No tile may be answered twice, and there are only so many, so loading ends.
+fn check_loading_ends<n>(
+  take map: TileMap<Int, n>,
+  query: Query,
+  budget: Int?,
+  edit rng: random.Rng,
+) {
   var answered = Set<Tile<n>>()
   loop {
     _ = ask(edit map, query)
@@ -123,7 +131,11 @@ fn check_loading_ends<n>(take map: TileMap<Int, n>, query: Query, edit rng: rand
     tile = rng.choice(open) else return
     expect answered.add(tile)
     if rng.below(3) == 0 { map.report_absent(tile) } else { map.put(tile, 0) }
-    for unneeded in map.unneeded() { map.remove(unneeded) }
+    if budget is some(size) {
+      map.trim(size)
+    } else {
+      for unneeded in map.unneeded() { map.remove(unneeded) }
+    }
   }
 }
 
@@ -196,7 +208,8 @@ fn compare<n>(empty: World<n>, reach: Int, seed: u64) {
   }
 
   query = Query { names, limit: 1 + rng.below(6), depth: rng.below(4), now: Int.max_value() }
-  check_loading_ends(map, query, edit rng)
+  check_loading_ends(map, query, budget: none, edit rng)
+  check_loading_ends(map, query, budget: rng.below(map.size() + 3), edit rng)
 }
 
 test "plans for a line agree with the model" (seed: u64) {
