@@ -8,6 +8,9 @@ const columns = 32
 const rows = 8
 const frame_ms = 500
 
+// The close view needs eight tiles, so there's room for one more.
+const tile_budget = 9
+
 // The server lacks one tile, and can't be reached during one frame.
 const lacking = Tile { level: 3, position: [3, 2] }
 const outage_ms = 2000
@@ -26,16 +29,13 @@ fn Viewer.show(edit self, caption: Str, view: View<2>, answers: Size) {
   @in_flight.retain(tile => not plan.cancel.has(tile))
   @in_flight.extend(plan.start)
 
-  // A real viewer would keep some of these, as far as its memory allows.
-  unneeded = @map.unneeded()
-  for tile in unneeded { @map.remove(tile) }
-
   // This one plans for every frame. One that sleeps would set a timer for `ask_again_at`.
   retry = if plan.ask_again_at is some(time) { ", retry in {time - @now} ms" } else { "" }
-  requests = "{plan.cancel.size} canceled, {plan.start.size} started"
-  Console.print("{caption}: {requests}, {unneeded.size} unneeded{retry}")
+  Console.print("{caption}: {plan.cancel.size} canceled, {plan.start.size} started{retry}")
   cover = @map.cover(view)
   for row in 0..rows { Console.print(draw_row(cover, view.area, row)) }
+
+  for (_, pixels) in @map.trim(tile_budget) { Console.print("Freed {pixels}") }
   Console.print("")
 
   for _ in 0..min(answers, @in_flight.size) { @receive(@in_flight.remove(0)) }
