@@ -1,15 +1,17 @@
-// Times a street map with a million stored tiles.
+// Times a street map and a recording, each with a million stored tiles.
 
 import tilemap { Area, Grid, Tile, TileMap, View }
 
 const finest_level = 22
 const side = 1024
 
-fn timed<E>(label: Str, repeats: Int, work: fn(Int) -> Int fails E) fails E {
+fn timed<E>(label: Str, repeats: Int, work: fn(Int) -> Int fails E) -> ignorable Duration fails E {
   start = Clock.monotonic()
   var answer = 0
   for round in 0..repeats { answer = work(round) }
-  Console.print("{label}: {answer} in {(Clock.monotonic() - start) / repeats}")
+  time = (Clock.monotonic() - start) / repeats
+  Console.print("{label}: {answer} in {time}")
+  time
 }
 
 // A view of a screen of 3840 by 2160 pixels, moved along a little.
@@ -23,6 +25,32 @@ fn plan(edit map: TileMap<Int, 2>, view: View<2>, limit: Int) -> Int {
   map.set_view("planned", view)
   _ = map.plan(["planned"], limit, preview_depth: 2, now: 0)
   map.open_requests().size
+}
+
+// Times trims of a recording with a million tiles, of which the last was stored first.
+fn time_trims() {
+  var map = TileMap<Int, 1>(Grid([10], finest_level: 3))
+  storing = timed("tiles of a recording stored", 1, _ => {
+    for at in reverse 0..1_000_000 { map.put(Tile { level: 3, position: [at] }, at) }
+    map.size()
+  })
+
+  trimming = timed("tiles removed by 10,000 trims within the budget", 1, _ => {
+    var removed = 0
+    for _ in 0..10_000 { removed += map.trim(1_000_000).size }
+    removed
+  })
+
+  Console.print("those trims were quicker than the storing: {trimming < storing}")
+  var removed = List<(Tile<1>, Int)>()
+  timed("tiles removed by a trim to 10", 1, _ => {
+    removed = map.trim(10)
+    removed.size
+  })
+
+  expected = List.filled_by(999_990, i => (Tile { level: 3, position: [999_999 - i] }, 999_999 - i))
+  Console.print("they came back from 999,999 down to 10: {removed == expected}")
+  Console.print("positions left: {map.tiles().map(tile => tile.position[0]).sorted()}")
 }
 
 fn main() {
@@ -68,9 +96,17 @@ fn main() {
   map.remove_view("wide")
 
   map.set_view("screen", screen(20, 0))
+  timed("tiles trimmed after one arrives", 1000, round => {
+    budget = map.size()
+    map.put(Tile { level: 20, position: [side, round] }, 0)
+    map.trim(budget).size
+  })
+
   timed("unneeded tiles", 1, _ => map.unneeded().size)
   timed("tiles left after removing them", 1, _ => {
     for tile in map.unneeded() { map.remove(tile) }
     map.size()
   })
+
+  time_trims()
 }

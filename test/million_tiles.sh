@@ -13,6 +13,7 @@ sed 's/ in [^ ]*$//' "$work/timed" > "$work/answers"
 # million inside it. They hide the overview from a view of just their region, but not of the world.
 # A finer tile that's absent gives its place to one of the million, so nothing is requested for it.
 # A screen that's off the map also requests previews, of which it touches 4 by 3.
+# The trims on the map each swap an old tile that's off the screen for a new one.
 diff - "$work/answers" <<END
 tiles stored: $((1024 * 1024 + 1))
 pieces from the wanted level: $((16 * 9))
@@ -30,6 +31,13 @@ requests once those are absent: 0
 requests beside those: $((16 * 9))
 pieces and holes off the map: $((16 * 9))
 requests off the map: $((16 * 9 + 4 * 3))
+tiles trimmed after one arrives: 1
 unneeded tiles: $((1024 * 1024 + 1 - 15 * 9))
 tiles left after removing them: $((15 * 9))
+tiles of a recording stored: 1000000
+tiles removed by 10,000 trims within the budget: 0
+those trims were quicker than the storing: true
+tiles removed by a trim to 10: 999990
+they came back from 999,999 down to 10: true
+positions left: [0, 1, 2, 3, 4, 5, 6, 7, 8, 9]
 END

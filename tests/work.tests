@@ -47,3 +47,35 @@ test "a plan is cheap, however many tiles are absent or have failed" {
 
   expect started == 10_000
 }
+
+fn line_of(size: Int) -> TileMap<Int, 1> {
+  var map = TileMap<Int, 1>(Grid([1], finest_level: 1))
+  for position in 0..size { map.put(Tile { level: 1, position: [position] }, 0) }
+  map
+}
+
+test "a trim within the budget is cheap, however many tiles the views draw" {
+  var map = line_of(60_000)
+  map.set_view("wide", View { area: Area { low: [0], high: [60_000] }, level: 1 })
+  removed = tasks.isolated(limits: small_budget, () => {
+    var trimmed = copy map, count = 0
+    for _ in 0..10_000 { count += trimmed.trim(60_000).size }
+    count
+  })
+
+  expect removed == 0
+}
+
+test "trimming a tile is cheap, however many are stored" {
+  var map = line_of(60_000)
+  map.set_view("main", View { area: Area { low: [0], high: [2] }, level: 1 })
+
+  // Going through the store in each of these would take 550 million steps.
+  left = tasks.isolated(limits: small_budget, () => {
+    var trimmed = copy map
+    for _ in 0..10_000 { trimmed.trim(trimmed.size() - 1) }
+    trimmed.size()
+  })
+
+  expect left == 50_000
+}
