@@ -117,6 +117,35 @@ fn remove_unneeded_while_loading<n>(
   proof useful_tiles_stay(before.store, map.store, before.requests.absent, view, depth)
 }
 
+// Whatever the budget, a trim leaves a registered view as it was, and the same tiles useful to it.
+// This returns the view's covers from before and after.
+fn trim_while_loading<n>(
+  edit map: TileMap<Int, n>,
+  name: Str,
+  depth: Int,
+  budget: Size,
+) -> (Cover<n>, Cover<n>)? {
+  spec before = old map
+
+  claim succeeds and (result is none) == (before.view(name) is none)
+  claim if succeeds and result is some((first, second)) { look_the_same(first, second) }
+  claim if map.view(name) is some(view) {
+    every tile: Tile<n> {
+      is_useful_to(map.store, map.requests.absent, view, depth, tile)
+        == is_useful_to(before.store, before.requests.absent, view, depth, tile)
+    }
+  }
+
+  view = try map.view(name)
+  first = map.cover(view)
+  map.trim(budget)
+  prove keeps_shown(before.store, map.store, view)
+  second = map.cover(view)
+  proof covers_agree(first, before.store, second, map.store, view)
+  proof useful_tiles_stay(before.store, map.store, before.requests.absent, view, depth)
+  (first, second)
+}
+
 // Generic code is proved for each number of dimensions that it's used with, so these use the whole
 // package with one to four. A method that `use_all` leaves out is proved with a few sizes of
 // the compiler's choosing.
@@ -136,6 +165,7 @@ fn use_all<n>(grid: Grid<n>, tile: Tile<n>, view: View<n>) {
   _ = remove_unneeded(edit map, "view", [tile])
   remove_unneeded_while_loading(edit map, "view", depth: 1, chosen: [tile])
   _ = (plan_and_store(edit map, ["view"], limit: 1, depth: 1, now: 0, tile), map.open_requests())
+  _ = trim_while_loading(edit map, "view", depth: 1, budget: 0)
   map.report_failure(tile, at: 0)
   map.report_absent(tile)
   map.forget_reports()

@@ -13,6 +13,7 @@ pub type Store<T: Owned, n> {
   finer_counts: Map<Tile<n>, Int>,
 }
   claim every tile, _ in @values { @grid.has_level(tile.level) }
+  claim @ages.size() == @values.size
   claim has_no_zeros(@finer_counts)
   claim every outer: Tile<n> {
     count_for(@finer_counts, outer) == @values.keys().count(tile => @grid.is_inside(tile, outer))
@@ -32,8 +33,26 @@ pub fn Store.has_finer(self, tile: Tile<n>) -> Bool {
 
 // Returns up to `count` tiles, oldest first, and passes over those that are to be kept.
 pub fn Store.oldest(self, count: Size, kept: Set<Tile<n>>) -> List<Tile<n>> {
+  claim result.size <= count and @are_oldest_first(result)
+  claim every tile in result { @has(tile) and not kept.has(tile) }
+  claim every tile, _ in @values {
+    kept.has(tile)
+      or result.has(tile)
+      or (result.size == count and every chosen in result { @is_older(chosen, tile) })
+  }
+
   var tiles = List<Tile<n>>(), next = @ages.oldest()
   while tiles.size < count and next is some(slot) {
+    decreases @ages.next_stamp() - @ages.stamp_or_next(next)
+    invariant if next is some(at) { at < @ages.size() }
+    invariant tiles.size <= count and @are_oldest_first(tiles)
+    invariant every tile: Tile<n> {
+      tiles.has(tile)
+        == (not kept.has(tile)
+          and @stamp(tile) is some(stamp)
+          and stamp < @ages.stamp_or_next(next))
+    }
+
     tile = @values.key_at(slot)
     if not kept.has(tile) { tiles.push(tile) }
     next = @ages.next(slot)
@@ -43,6 +62,11 @@ pub fn Store.oldest(self, count: Size, kept: Set<Tile<n>>) -> List<Tile<n>> {
 }
 
 pub fn Store.put(edit self, tile: Tile<n>, take value: T) -> T? fails NoSuchLevel {
+  claim every other: Tile<n> { other == tile or @stamp(other) == (old self).stamp(other) }
+  claim if succeeds {
+    every other, _ in @values { other == tile or @is_older(other, tile) }
+  }
+
   @grid.check_level(tile.level)
   replaced = @values.put(tile, value)
   if replaced is none {
@@ -56,6 +80,8 @@ pub fn Store.put(edit self, tile: Tile<n>, take value: T) -> T? fails NoSuchLeve
 }
 
 pub fn Store.remove(edit self, tile: Tile<n>) -> T? {
+  claim every other: Tile<n> { other == tile or @stamp(other) == (old self).stamp(other) }
+
   @ages.swap_remove(try @values.position(tile))
   count_in_ancestors(edit @finer_counts, @grid, tile, -1)
   @values.swap_remove(tile)
@@ -86,6 +112,21 @@ fn count_in_ancestors<n>(
     count = (counts.get(ancestor) else 0).checked_add(change)
       else panic("a count is at most the number of stored tiles")
     if count == 0 { counts.swap_remove(ancestor) } else { counts[ancestor] = count }
+  }
+}
+
+// The claims are written in terms of these definitions.
+
+// A number that's greater for a tile that was stored later, or none if the tile isn't stored.
+pub spec fn Store.stamp(self, tile: Tile<n>) -> Int? { @ages.stamp(try @values.position(tile)) }
+
+pub spec fn Store.is_older(self, tile: Tile<n>, other: Tile<n>) -> Bool {
+  @stamp(tile) is some(first) and @stamp(other) is some(second) and first < second
+}
+
+pub spec fn Store.are_oldest_first(self, tiles: [Tile<n>]) -> Bool {
+  every later in 0..tiles.size {
+    every earlier in 0..later { @is_older(tiles[earlier], tiles[later]) }
   }
 }
 

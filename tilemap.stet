@@ -90,6 +90,11 @@ pub fn TileMap.put(edit self, tile: Tile<n>, take value: T) -> ignorable T? fail
 
   claim @differs_only_at(old self, tile)
   claim @requests.differs_only_at(old @requests, tile)
+  claim if succeeds {
+    every other: Tile<n> {
+      if other != tile and @has(other) { @store.is_older(other, tile) }
+    }
+  }
 
   replaced = @store.put(tile, value)
   @requests.arrive(tile)
@@ -194,16 +199,80 @@ pub fn TileMap.unneeded(self) -> List<Tile<n>> {
 // them with their values in that order. A tile that a registered view uses is never removed, so the
 // map stays over a budget that's too small for its views.
 pub fn TileMap.trim(edit self, budget: Int) -> ignorable List<(Tile<n>, T)> fails NegativeBudget {
+  spec before = old self
+
+  claim terminates
+  claim fails == (budget < 0)
+  claim if fails or before.size() <= budget { identical(self, before) }
+  claim identical(@grid(), before.grid())
+    and identical(@views, before.views)
+    and identical(@requests, before.requests)
+
+  // It removes no more than it has to, and only stays over the budget if all the rest is needed.
+  claim if succeeds {
+    @size() == before.size() - result.size and @size() >= min(budget, before.size())
+  }
+
+  claim if succeeds and @size() > budget {
+    every tile: Tile<n> {
+      if @has(tile) { before.is_needed(tile) }
+    }
+  }
+
+  // Each tile is either handed back once, with its value, or left as it was.
+  claim if succeeds { result.all_distinct(removed => removed.0) }
+  claim if succeeds {
+    every removed in result {
+      identical(before.get(removed.0), some(removed.1))
+        and not @has(removed.0)
+        and not before.is_needed(removed.0)
+    }
+  }
+
+  claim if succeeds {
+    every tile: Tile<n> {
+      @keeps(before, tile) or any removed in result { removed.0 == tile }
+    }
+  }
+
+  // They come oldest first, and no unneeded tile that's left is older.
+  claim if succeeds {
+    before.store.are_oldest_first(result.map(removed => removed.0))
+  }
+
+  claim if succeeds {
+    every tile: Tile<n> {
+      if @has(tile) and not before.is_needed(tile) {
+        every removed in result { before.store.is_older(removed.0, tile) }
+      }
+    }
+  }
+
   if budget < 0 { fail NegativeBudget {} }
   if @size() <= budget { return [] }
   oldest = @store.oldest(@size() - budget, kept: @needed())
-  oldest.map(tile => (tile, @remove(tile) else never))
+  var trimmed = List<(Tile<n>, T)>()
+  for done, tile in oldest {
+    invariant identical(@grid(), before.grid())
+      and identical(@views, before.views)
+      and identical(@requests, before.requests)
+    invariant trimmed.size == done and @size() == before.size() - done
+    invariant every i, removed in trimmed {
+      removed.0 == oldest[i]
+        and identical(before.get(oldest[i]), some(removed.1))
+        and not @has(oldest[i])
+    }
+
+    invariant every other: Tile<n> { oldest[..done].has(other) or @keeps(before, other) }
+
+    trimmed.push((tile, @remove(tile) else never))
+  }
+
+  trimmed
 }
 
 fn TileMap.needed(self) -> Set<Tile<n>> {
-  claim every tile: Tile<n> {
-    result.has(tile) == any _, view in @views { is_shown(@store, view, tile) }
-  }
+  claim every tile: Tile<n> { result.has(tile) == @is_needed(tile) }
 
   var needed = Set<Tile<n>>()
   for _, view in @views {
@@ -334,7 +403,16 @@ pub fn TileMap.forget_reports(edit self) {
 pub spec fn TileMap.differs_only_at(self, before: TileMap<T, n>, tile: Tile<n>) -> Bool {
   identical(@grid(), before.grid())
     and identical(@views, before.views)
-    and every other: Tile<n> { other == tile or identical(@get(other), before.get(other)) }
+    and every other: Tile<n> { other == tile or @keeps(before, other) }
+}
+
+// Whether a tile has the value and the age that it had, or still isn't stored.
+pub spec fn TileMap.keeps(self, before: TileMap<T, n>, tile: Tile<n>) -> Bool {
+  identical(@get(tile), before.get(tile)) and @store.stamp(tile) == before.store.stamp(tile)
+}
+
+pub spec fn TileMap.is_needed(self, tile: Tile<n>) -> Bool {
+  any _, view in @views { is_shown(@store, view, tile) }
 }
 
 pub spec fn TileMap.differs_only_in_view(self, before: TileMap<T, n>, name: Str) -> Bool {

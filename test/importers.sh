@@ -43,7 +43,11 @@ fn use_all<T: Owned, n>(take value: T) {
   waiting = map.plan(["window"], limit: 0, preview_depth: 1, now: 0)
   map.report_absent(tile)
   map.forget_reports()
+  kept = map.trim(0)
   map.remove_view("window")
+  trimmed = map.trim(0)
+  Console.print("{kept.size} {trimmed.size} {map.size()}")
+  for (freed_tile, freed_value) in take trimmed { _ = map.put(freed_tile, freed_value) }
   for unneeded in map.unneeded() { _ = map.remove(unneeded) }
   is_freed = map.size() == 0 and map.tiles().is_empty()
   Console.print("{cover.pieces.size} {area.is_empty()} {is_kept} {is_freed}")
@@ -60,12 +64,16 @@ END
 stet release
 out/main > printed
 diff - printed <<END
+0 1 0
 2 false true true
 2 1000
+0 1 0
 4 false true true
 2 1000
+0 1 0
 8 false true true
 2 1000
+0 1 0
 32 false true true
 2 1000
 END
