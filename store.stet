@@ -44,7 +44,6 @@ pub fn Store.oldest(self, count: Size, kept: Set<Tile<n>>) -> List<Tile<n>> {
   var tiles = List<Tile<n>>(), next = @ages.oldest()
   while tiles.size < count and next is some(slot) {
     decreases @ages.next_stamp() - @ages.stamp_or_next(next)
-    invariant if next is some(at) { at < @ages.size() }
     invariant tiles.size <= count and @are_oldest_first(tiles)
     invariant every tile: Tile<n> {
       tiles.has(tile)
