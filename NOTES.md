@@ -38,6 +38,3 @@
 - A tile keeps its failures when its request is canceled, and while no view wants it. Forgetting clears those of a tile that's open too, so its next wait is 1,000 ms.
 - Times may be negative, and needn't be in order. A tile is waiting at any time before its last wait ends, unless it's open.
 - A wait that would end beyond the range of an Int lasts until the tile is stored or failures are forgotten. It gives no time to ask again.
-- A trim removes unneeded tiles, oldest first, until the store is within the budget or none is left. It hands them back in that order. A negative budget is refused, and changes nothing.
-- Age goes by the order in which tiles were last stored, and nothing else changes it. So a tile that a trim passed over keeps its age, and so does one whose view has just moved off it.
-- A trim leaves open requests, failures and absences alone. The map doesn't remember the budget.

@@ -1,5 +1,5 @@
 # tilemap
-A map of tiles, keyed by zoom level and position, for viewers of maps, huge pictures and long recordings. Store tiles as they arrive, in any number of dimensions. For an area and a wanted level, it says which part of which tile to draw where, and which tiles to fetch. It also plans which requests to start and cancel, and lists the tiles that no view needs. It does no drawing or fetching itself, and reads no clock.
+A map of tiles, keyed by zoom level and position, for viewers of maps, huge pictures and long recordings. Store tiles as they arrive, in any number of dimensions. For an area and a wanted level, it says which part of which tile to draw where, and which tiles to fetch. It also plans which requests to start and cancel, lists the tiles that no view needs, and trims those to a budget. It does no drawing or fetching itself, and reads no clock.
 
 Add it to a project with `stet add DIR local/tilemap`, where DIR is this folder.
 
@@ -29,9 +29,8 @@ fn main() {
   for tile in plan.start { Console.print("fetch {tile.position} of level {tile.level}") }
   if plan.ask_again_at is some(time) { Console.print("plan again at {time} ms") }
 
-  for tile in map.unneeded() {
-    if map.remove(tile) is some(pixels) { Console.print("free {pixels}") }
-  }
+  // A real viewer would have room for hundreds of tiles.
+  for (_, pixels) in take map.trim(budget: 2) { Console.print("free {pixels}") }
 }
 ```
 ```text
@@ -40,7 +39,7 @@ draw overview [64, 0] to [100, 50] at [256, 0]
 fetch [1, 0] of level 2
 free far corner
 ```
-demo/main.stet is a viewer that zooms in and out on a slow connection, and loads by plans.
+demo/main.stet is a viewer that zooms in and out on a slow connection. It loads by plans, and trims after each frame.
 
 ## Levels and areas
 Level 0 is the coarsest. Every tile has the same number of samples (pixels, say), and divides in two along each axis at the next level. `split` changes that, so a spectrogram that zooms ten times in time alone is `Grid([1000, 512], finest_level: 5, split: [10, 1])`.
@@ -54,6 +53,7 @@ An area is always counted in samples of the finest level, from `low` up to but n
 | `cover(view)` | Returns the `pieces` to draw, the `holes` and the tiles to `fetch`. |
 | `set_view(name, view)`, `view(name)`, `remove_view(name)` | Register or move a view, read it and forget it. |
 | `unneeded()` | Lists the stored tiles that no registered view draws. |
+| `trim(budget)` | Removes unneeded tiles, oldest first, down to a budget, and returns them with their values. |
 | `plan(names, limit, preview_depth, now)` | Returns the requests to `cancel`, the tiles to `start` and a time, `ask_again_at`. |
 | `open_requests()` | Lists the tiles that were started and not yet answered or canceled. |
 | `report_failure(tile, at)`, `report_absent(tile)` | Close a request that brought no tile. |
@@ -91,6 +91,13 @@ Answer each request in one of three ways:
 
 A report is ignored if the tile has no open request. Call `forget_reports` when the network is back or a recording has grown. It leaves open requests alone. Until then, each failed or absent tile takes a little memory.
 
+## Trimming
+Call `trim` after each frame, with the number of tiles that you have room for. It removes unneeded tiles, oldest first, and stops as soon as the store is within the budget. It returns each `(tile, value)` in that order, so that you can free it. A negative budget fails with `NegativeBudget` and changes nothing.
+
+**A trim never removes a tile that a registered view draws.** That would blur the view or leave a hole, and the next plan would fetch the tile again. So if your views draw more tiles than the budget, the store stays over it, as `size()` shows. To go lower, shrink or remove a view.
+
+Age goes by the order in which tiles were stored. Storing one again makes it the newest, and nothing else changes the order, not even being drawn. A trimmed tile is gone as if you had removed it, and requests, failures and absences stay as they were. The map doesn't remember the budget, so `put` never trims.
+
 ## Speed
 `cover` takes time and memory for each wanted tile that the area touches, and time for the stored finer tiles that it looks through where one is missing. Nothing limits that, so asking for a whole world at street level will run out of memory. Where there are finer tiles but no coarser one, it also goes through every part of the tiles that they lie in, and each absent part is a hole of its own. With a large `split` that can be millions, so store an overview first.
 
@@ -98,7 +105,9 @@ A report is ignored if the tile has no open request. Call `forget_reports` when 
 
 `plan` takes one to a few times as long as covering the views that it names, plus a step for each open request. Other views cost it nothing, and nor do reports about tiles elsewhere. So don't name a view that's too wide to cover.
 
-With a million tiles stored on 23 levels, bench/main.stet measured these:
+`trim` does nothing within the budget. Otherwise it finds the tiles that the views draw, as `unneeded` does, and takes a step for each tile that it removes or passes over. For views the size of a screen, that doesn't grow with the store. A very wide view, or a `split` into more than 64 parts, makes it go through all the stored tiles.
+
+With a million tiles stored on 23 levels (or 4, for the last two rows), bench/main.stet measured these:
 
 | Work | Time |
 |-|-|
@@ -112,6 +121,9 @@ With a million tiles stored on 23 levels, bench/main.stet measured these:
 | Planning for a 4K screen that's drawn from a coarser level or the next finer one, or is all holes | 19, 83 or 63 µs |
 | Planning for the first of those, with four million tiles absent | 21 µs |
 | Starting four million requests, or finding that they're all absent | 1.4 or 1.8 s |
+| Storing a tile and trimming one, with a 4K screen registered | 7 µs |
+| Ten thousand trims within the budget | 0.03 ms in all |
+| Trimming a million tiles | 0.16 s |
 
 ## What's proved
 These are proved for every grid in one to four dimensions, with Int as the stored value. The proofs don't reach more dimensions, and other stored types are covered by a few examples.
@@ -121,6 +133,9 @@ These are proved for every grid in one to four dimensions, with Int as the store
 - A piece's `source` is its area's offset from the tile's corner, divided in floats by the size of one of that tile's samples, and cut off at the tile's edge. It's never outside the tile, backward or a NaN. In a tile that spans more than about 2^52 samples, rounding can take away its width, or leave it just short of the edge.
 - `fetch` has just the tiles of the wanted level that the area touches and that aren't stored, once each, in the order given above (urgency.stet). Nothing is promised of tiles that are equally blurry and equally central.
 - `unneeded` lists just the stored tiles that no registered view draws, once each. After any of them are removed, each point of a registered view has the same tile or is still a hole, and the same tiles are to be fetched (proved.stet).
+- A trim removes only unneeded tiles, and no more than it takes to reach the budget. It only stays over the budget if the views draw every tile that's left. Each removed tile comes back once, with its value, and every other tile keeps its value and age. They come oldest first, and no unneeded tile that's left is older.
+- A trim changes no request, failure or absence. Each point of a registered view keeps its tile or hole, and the same tiles are to be fetched and are useful (proved.stet). It's refused just for a negative budget. Then, or within the budget, nothing changes.
+- Storing a tile makes it the newest. No call changes the order of the other tiles.
 - A plan cancels just the open requests that aren't useful (worth.stet). It only starts useful tiles, once each, and none that's stored, open, waiting or absent, or beyond the limit. If it leaves room, every useful tile is open or waiting. The open requests change just as it says.
 - `ask_again_at` is the earliest end of a useful tile's wait. A wait that ends beyond the range of an Int doesn't count.
 - Any tile that a plan starts is drawn by a named view if it's stored at once (proved.stet).
@@ -130,15 +145,16 @@ These are proved for every grid in one to four dimensions, with Int as the store
 - A new map has no tiles, views or requests. Storing or removing a tile, or setting or removing a view, changes no other tile or view. `get`, `has`, `tiles` and `size` agree with each other.
 - Every valid grid is accepted, and any other is refused with the right reason. A tile or a view is refused for its level just when the grid lacks that level.
 - `area_of` returns just the samples that lie in a tile, unless an edge is beyond the range of an Int, and then it fails with `TooFarOut`.
-- No index is out of range, no sum overflows and nothing is divided by zero. `cover`, `unneeded` and `plan` come to an end, though nothing is proved about their time or memory.
+- No index is out of range, no sum overflows and nothing is divided by zero. `cover`, `unneeded`, `plan` and `trim` come to an end, though nothing is proved about their time or memory.
 
 These are only tested:
 - That removing unneeded tiles also keeps the shapes and order of the pieces and holes, and the order of ties in `fetch`. That's tested by examples, and while the package is compared with a sample-by-sample model (tests/model.tests). The model also checks covers and unneeded tiles, on small grids in one to four dimensions, and in one to three on grids as deep and as far out as an Int allows.
-- The order in which tiles are started, and so which get the room under a limit. Also that removing unneeded tiles keeps that order, and that loading ends, with no tile answered twice. Those are tested while plans are compared with a slow model (tests/plan_model.tests), in one to three dimensions.
+- The order in which tiles are started, and so which get the room under a limit. Also that removing unneeded tiles or trimming keeps that order, and that loading ends while you do either, with no tile answered twice. Those are tested while plans are compared with a slow model (tests/plan_model.tests), in one to three dimensions.
+- That a trim also keeps the shapes and order of a view's pieces and holes. That's tested while trims are compared with a slow model (tests/trim_model.tests), in one to three dimensions.
 - That an area isn't cut into more pieces and holes than the tiles call for (by examples and counts alone). The proofs would allow a piece for each sample.
 - The words of each refusal, which `PlanError` a plan fails with, and the numbers in a `NoSuchLevel` from a map (by examples alone).
-- That the built package copes with a million tiles (test/million_tiles.sh), and that a few tiles take little time and memory in `unneeded`, or in `cover` with an overview, however large the `split` (tests/model.tests). Also that a plan is cheap beside a very wide view, or many failed and absent tiles (tests/plans.tests, tests/work.tests). The times above aren't checked.
+- That the built package copes with a million tiles (test/million_tiles.sh), and that a few tiles take little time and memory in `unneeded`, or in `cover` with an overview, however large the `split` (tests/model.tests). Also that a plan is cheap beside a very wide view, or many failed and absent tiles (tests/plans.tests, tests/work.tests), and that a trim is cheap within the budget, or when it takes one tile from many (tests/work.tests). The times above aren't checked.
 - That a program which imports the package can be released, as can the example above (test/importers.sh).
 - That `stet prove` fails when a new public call could overflow or use a bad index, even if nothing calls it (test/new_calls.sh). tests/guarded.stet sees to that, at a few numbers of dimensions. To have a call proved in all of one to four, add it to `use_all` in proved.stet.
 
-Two facts that only a bug could break are checked at run time: that a tile's part of a view always gets a piece or a hole, and that a count of stored tiles fits in an Int. So is the stack, under a search for finer tiles that goes a few calls deeper for each level. `stet add` also counts some guards as unproved, because it doesn't use the claims that prove them.
+Two facts that only a bug could break are checked at run time: that a tile's part of a view always gets a piece or a hole, and that a count of stored tiles fits in an Int. So is the stack, under a search for finer tiles that goes a few calls deeper for each level. `stet add` also counts some guards and one loop as unproved, because it doesn't use the claims that prove them.
