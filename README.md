@@ -126,35 +126,53 @@ With a million tiles stored on 23 levels (or 4, for the last two rows), bench/ma
 | Trimming a million tiles | 0.16 s |
 
 ## What's proved
-These are proved for every grid in one to four dimensions, with Int as the stored value. The proofs don't reach more dimensions, and other stored types are covered by a few examples.
+These are proved for every grid in one to four dimensions, with Int as the stored value. The proofs don't reach more dimensions, and other stored types are covered by a few examples. Nothing is proved about time or memory.
+
+**Covers**
 - Every point of the requested area is in exactly one piece or hole, and no other point is in any. No piece or hole is empty, or crosses the edge of a tile at the wanted level.
-- Each point gets the tile that the list above gives it (best.stet).
+- Each point gets the tile that "Which tile is used" gives it (best.stet).
 - A piece's tile is stored, and lies over all of the piece's area. No stored tile, at any level, lies over any of a hole.
-- A piece's `source` is its area's offset from the tile's corner, divided in floats by the size of one of that tile's samples, and cut off at the tile's edge. It's never outside the tile, backward or a NaN. In a tile that spans more than about 2^52 samples, rounding can take away its width, or leave it just short of the edge.
-- `fetch` has just the tiles of the wanted level that the area touches and that aren't stored, once each, in the order given above (urgency.stet). Nothing is promised of tiles that are equally blurry and equally central.
-- `unneeded` lists just the stored tiles that no registered view draws, once each. After any of them are removed, each point of a registered view has the same tile or is still a hole, and the same tiles are to be fetched (proved.stet).
-- A trim removes only unneeded tiles, and no more than it takes to reach the budget. It only stays over the budget if the views draw every tile that's left. Each removed tile comes back once, with its value, and every other tile keeps its value and age. They come oldest first, and no unneeded tile that's left is older.
-- A trim changes no request, failure or absence. Each point of a registered view keeps its tile or hole, and the same tiles are to be fetched and are useful (proved.stet). It's refused just for a negative budget. Then, or within the budget, nothing changes.
+- A piece's `source` is its area, counted in its tile's own samples and rounded to floats. It's never outside the tile, backward or a NaN. In a tile that spans more than about 2^52 samples, rounding can take away its width, or leave it just short of the edge.
+- `fetch` has just the missing tiles of the wanted level that the area touches, once each. Holes come first, then the blurriest, then the most central (urgency.stet). Ties may come in any order.
+
+**Unneeded tiles and trims**
+- `unneeded` lists just the stored tiles that no registered view draws, once each.
+- A trim removes only unneeded tiles, and no more than it takes to reach the budget. It only stays over the budget if the views draw every tile that's left.
+- Each trimmed tile comes back once, with its value, and every other tile keeps its value. They come oldest first, and no unneeded tile that's left is older.
+- After a trim, or after you remove any unneeded tiles, each point of a registered view shows the same tile or is still a hole. The same tiles are to be fetched, and the same ones are useful to a plan. No request, failure or absence changes (proved.stet).
+- A trim is refused just when the budget is negative. A refused trim changes nothing, and nor does one within the budget.
 - Storing a tile makes it the newest. No call changes the order of the other tiles.
-- A plan cancels just the open requests that aren't useful (worth.stet). It only starts useful tiles, once each, and none that's stored, open, waiting or absent, or beyond the limit. If it leaves room, every useful tile is open or waiting. The open requests change just as it says.
+
+**Loading**
+- A plan cancels just the open requests that aren't useful, as "Loading" defines that (worth.stet).
+- It only starts useful tiles, once each, and none that's stored, open, waiting or absent, or beyond the limit. If it leaves room, every useful tile is open or waiting.
+- It closes the requests that it cancels, opens those that it starts, and changes no others.
 - `ask_again_at` is the earliest end of a useful tile's wait. A wait that ends beyond the range of an Int doesn't count.
 - Any tile that a plan starts is drawn by a named view if it's stored at once (proved.stet).
-- Plans and reports change no stored tile or view, which are all that `cover` and `unneeded` read. Removing unneeded tiles changes no request, failure or absence, and leaves the same tiles useful.
 - A plan is refused just for an unknown name or a negative limit or depth, and then nothing changes.
-- A stored tile has no request, failure or absence. A report closes its tile's request and records the wait or absence given above, or changes nothing if there's no request. Neither affects another tile. `forget_reports` clears every failure and absence, and no request.
+- A report closes its tile's request, and records the wait or absence that "Loading" gives. It affects no other tile, and changes nothing if there's no request.
+- A stored tile has no request, failure or absence. `forget_reports` clears every failure and absence, and no request.
+- Plans and reports change no stored tile or view, which are all that `cover` and `unneeded` read.
+
+**The map and its grid**
 - A new map has no tiles, views or requests. Storing or removing a tile, or setting or removing a view, changes no other tile or view. `get`, `has`, `tiles` and `size` agree with each other.
-- Every valid grid is accepted, and any other is refused with the right reason. A tile or a view is refused for its level just when the grid lacks that level.
+- Every valid grid is accepted, and any other is refused with the right reason (NOTES.md lists them). `put`, `cover`, `set_view` and `area_of` refuse a level just when the grid lacks it.
 - `area_of` returns just the samples that lie in a tile, unless an edge is beyond the range of an Int, and then it fails with `TooFarOut`.
-- No index is out of range, no sum overflows and nothing is divided by zero. `cover`, `unneeded`, `plan` and `trim` come to an end, though nothing is proved about their time or memory.
+- No index is out of range, no sum overflows and nothing is divided by zero. `cover`, `unneeded`, `plan` and `trim` come to an end.
 
-These are only tested:
-- That removing unneeded tiles also keeps the shapes and order of the pieces and holes, and the order of ties in `fetch`. That's tested by examples, and while the package is compared with a sample-by-sample model (tests/model.tests). The model also checks covers and unneeded tiles, on small grids in one to four dimensions, and in one to three on grids as deep and as far out as an Int allows.
-- The order in which tiles are started, and so which get the room under a limit. Also that removing unneeded tiles or trimming keeps that order, and that loading ends while you do either, with no tile answered twice. Those are tested while plans are compared with a slow model (tests/plan_model.tests), in one to three dimensions.
-- That a trim also keeps the shapes and order of a view's pieces and holes. That's tested while trims are compared with a slow model (tests/trim_model.tests), in one to three dimensions.
-- That an area isn't cut into more pieces and holes than the tiles call for (by examples and counts alone). The proofs would allow a piece for each sample.
-- The words of each refusal, which `PlanError` a plan fails with, and the numbers in a `NoSuchLevel` from a map (by examples alone).
-- That the built package copes with a million tiles (test/million_tiles.sh), and that a few tiles take little time and memory in `unneeded`, or in `cover` with an overview, however large the `split` (tests/model.tests). Also that a plan is cheap beside a very wide view, or many failed and absent tiles (tests/plans.tests, tests/work.tests), and that a trim is cheap within the budget, or when it takes one tile from many (tests/work.tests). The times above aren't checked.
-- That a program which imports the package can be released, as can the example above (test/importers.sh).
-- That `stet prove` fails when a new public call could overflow or use a bad index, even if nothing calls it (test/new_calls.sh). tests/guarded.stet sees to that, at a few numbers of dimensions. To have a call proved in all of one to four, add it to `use_all` in proved.stet.
+**These are only tested:**
+- Removing unneeded tiles, or trimming, also keeps the shapes and order of a view's pieces and holes, the order of ties in `fetch`, and the order in which a plan starts tiles.
+- A plan starts tiles in the order that "Loading" gives, so the most useful get the room under a limit.
+- While the views stay still and nothing fails, loading ends and no tile is loaded twice, even if you keep trimming or removing unneeded tiles.
+- An area isn't cut into more pieces and holes than the tiles call for. The proofs would allow a piece for each sample.
+- Each refusal has the right words, a plan fails with the right `PlanError`, and a map's `NoSuchLevel` has the right numbers.
+- The built package copes with a million tiles (test/million_tiles.sh). The times under "Speed" aren't checked.
+- However large the `split`, a few stored tiles take little time and memory in `unneeded`, or in `cover` with an overview (tests/model.tests).
+- A plan is cheap beside a very wide view, or many failed and absent tiles (tests/plans.tests, tests/work.tests).
+- A trim is cheap within the budget, or when it takes one tile from many and the only view is a small one at their level (tests/work.tests).
+- A program that imports the package can be released, as can the example above (test/importers.sh).
+- `stet prove` fails when a new public call could overflow or use a bad index, even if nothing calls it (test/new_calls.sh). tests/guarded.stet sees to that, at a few numbers of dimensions. To have a call proved in all of one to four, add it to `use_all` in proved.stet.
 
-Two facts that only a bug could break are checked at run time: that a tile's part of a view always gets a piece or a hole, and that a count of stored tiles fits in an Int. So is the stack, under a search for finer tiles that goes a few calls deeper for each level. `stet add` also counts some guards and one loop as unproved, because it doesn't use the claims that prove them.
+The first three are tested while the package is compared with slow models (tests/model.tests, tests/plan_model.tests and tests/trim_model.tests), and the next two by examples alone. The models use one to three dimensions, and for covers and unneeded tiles, four. Those for covers and plans also use grids as deep and as far out as an Int allows.
+
+Three things aren't proved, but are checked at run time: that a tile's part of a view always gets a piece or a hole, that a count of stored tiles fits in an Int, and that a search for finer tiles has enough stack. Only a bug could break the first two, and the search takes a few calls for each level. `stet add` also counts some guards and one loop as unproved, because it doesn't use the claims that prove them.
