@@ -41,3 +41,53 @@ These follow the rules as written, but could hurt a user.
 2. **A late report about a canceled request closes the tile's new one.** Start a tile, cancel it, start it again, and then report that the first request failed, as an aborted download often does. The new request is closed while it's still on its way, and the tile waits 1,000 ms. So a caller has to drop such reports itself, or have more downloads running than its limit. README.md doesn't say so.
 
 I also tried two limits that the owner has already accepted, and both are as NOTES.md says. Covering a 4K screen eight levels too fine took 3 s and 1.3 GB. One sample in a tile that spans 2^60 got a `source` with no width.
+
+## 2027-01-09, at 02627f9
+I looked where the review above didn't, and found no wrong answer, lost tile or panic. I found two kinds of program that can't be released, and one more slow trim. The code hasn't changed, so bugs 1 and 2 are still open.
+
+**What I tried,** from programs that import the package:
+- Releases with about 20 stored types and up to 33 dimensions, with and without `must` lines.
+- Releases for JavaScript and Wasm. They gave the native build's answers in 4,500 random sessions in one to three dimensions, with coordinates near 2^31, 2^53 and both ends of an Int. They also found a tile 62 levels down in 16 dimensions.
+- 18,000 random loads of up to four still views, with absent tiles, answers out of order, canceled tiles that came anyway and a trim in every round. Each ended, and no tile was started again once it had arrived. No trim changed a cover or a plan, even in its order.
+- Changing one argument at a time, to compare the times of `put`, `cover`, `plan` and `unneeded`: positions on diagonals and at large strides, up to 63 levels, the greatest preview depth, every level absent, and a full pyramid of 1.4 million tiles. None got slow.
+
+### Bug 3: a program that says `must terminate` can't be released if it trims values whose type has a claim
+**Input.** Run `stet release` on this:
+```stet
+must terminate
+
+import local/tilemap { Grid, Tile, TileMap }
+
+type Picture { width: Size, pixels: List<u8> }
+  claim @pixels.size == @width
+
+fn main() {
+  var map = TileMap<Picture, 2>(Grid([256, 256], finest_level: 1))
+  map.put(Tile { level: 0, position: [0, 0] }, Picture { width: 1, pixels: [0] })
+  Console.print("{map.trim(0).size}")
+}
+```
+**Right answer.** A release that prints 1. Rule 8 in NOTES.md says "I can release a program that imports the package, whatever I store", and the ticket says that trimming has to work for anything that can be stored. test/importers.sh means to allow `must terminate`.
+
+**What it did.** It refused the release, with `store.stet:45:3: error: may-not-terminate: Can't prove that this loop ends. This is in package local/tilemap. Its author needs to fix it.` So it did with `claim @width >= 1`, and with a `TileMap` as the stored value. The program is released if the claim is removed or becomes a `where`, if it calls `unneeded` or `plan` in place of `trim`, or if it drops `must terminate`.
+
+### Bug 4: a program that plans in 17 or more dimensions can't be released
+**Input.** With no `must` line, make a `TileMap<Int, 17>` on `Grid([4; 17], finest_level: 1)`, call `plan([], 1, 1, 0)`, and run `stet release`.
+
+**Right answer.** A release, since rule 8 says "in any number of dimensions".
+
+**What it did.** It refused, with `the claim at deps/local.tilemap/cover.stet:173 isn't proved`. A program that makes every call was refused with 17, 20, 24, 32 and 33 dimensions, and released with 6 to 10, 12 and 16. With 17, `put`, `cover`, `unneeded` or `trim` alone is released. Few users have so many, so the owner may prefer to put a limit in rule 8.
+
+### Bug 5: an empty view can make a trim's time grow with the store
+**Input.** On `Grid([256, 256], 22)`, store a square of tiles of level 22 that begins at [0, 0], and call its area `picture`. Take a 4K window whose low corner is [2,000,000, 2,000,000], and register `window.overlap(picture)` at level 22, as README.md advises. That area is empty. Then repeatedly store one tile outside it, and call `trim(size() - 1)`.
+
+**Right answer.** One tile back, in the same time for any size of square. With the window at [2,000,000, 0], which is just as empty, it takes under 1 µs for each.
+
+**What it did.** The count was right, but each trim took 0.003 ms with a square of side 32, 0.26 ms with 256 and **4.4 ms** with 1,024. It's milder than bug 2, and breaks the same sentence of README.md.
+
+### For the owner to decide
+The numbers go on from those above.
+
+3. **A faulty call in a new public module passes the gate.** In a copy of the package I added sizes.stet, with `pub module`, `import ./tilemap { Area }` and `pub fn width(area: Area<2>) -> Int { area.high[0] - area.low[0] }`. All of .ci/run passed. A program that imported it was released, and stopped with an overflow. Such slips were refused in tilemap.stet, area.stet and cover.stet. No call escapes today, but rule 12 and README.md promise this check for any new public call.
+4. **A trim doesn't free the memory of values that are arrays.** I stored 4,000 tiles as `[u8; 262144]`, which took 1 GB, and trimmed to 10. The program peaked at **2 GB**, and still held **1 GB** some 13 s later. With `List<u8>` values it peaked at 1 GB and fell to 7 MB. That matters to a viewer that lowers its budget because memory is short, and README.md doesn't mention it.
+5. **An absence that's reported just after `forget_reports` outlasts it.** On the ticket's grid, view 0 to 10 at level 3, and start 3/0. The recording grows, so call `forget_reports`. Then the server's earlier answer arrives, and 3/0 is reported absent. Plans load 2/0 in its place, and don't start 3/0 or give a time to ask again. So the end of a finished recording stays blurry, unless the caller forgets once more. This follows the rules as written.
