@@ -79,3 +79,15 @@ test "trimming a tile is cheap, however many are stored" {
 
   expect left == 50_000
 }
+
+test "an overview that hasn't arrived is cheap, however scattered the finer tiles are" {
+  var map = TileMap<Int, 2>(Grid([256, 256], finest_level: 8, split: [8, 8]))
+  side = 1 << 24
+  for i in 0..5000 {
+    map.put(Tile { level: 8, position: [1234567 * i % side, 7654321 * i * i % side] }, 0)
+  }
+
+  picture = map.grid().area_of(Tile { level: 0, position: [0, 0] })
+  map.set_view("picture", View { area: picture, level: 0 })
+  expect tasks.isolated(limits: small_budget, () => map.unneeded()).is_empty()
+}

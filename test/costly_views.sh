@@ -1,0 +1,20 @@
+#!/bin/sh
+# Runs large views through the built package, and checks its answers and how its times compare.
+set -eu
+
+work=$(mktemp -d)
+trap 'rm -rf "$work"' EXIT
+stet build bench/views.stet -o "$work/views"
+"$work/views" > "$work/timed"
+sed 's/ in [^ ]*$//' "$work/timed" > "$work/answers"
+diff - "$work/answers" <<END
+100000 scattered tiles: 0 unneeded, 0 trimmed
+listing is about as quick as with a wider view: true
+trimming is about as quick as with a wider view: true
+1000000 scattered tiles: 0 unneeded, 0 trimmed
+listing is about as quick as with a wider view: true
+trimming is about as quick as with a wider view: true
+trimmed beside views 998 tiles across: [[0, 0], [0, 1], [0, 2]]
+trimmed beside views 1000 tiles across: [[0, 0], [0, 1], [0, 2]]
+the narrower views are about as quick: true
+END
