@@ -8,6 +8,7 @@ stet build bench/views.stet -o "$work/views"
 "$work/views" > "$work/timed"
 sed 's/ in [^ ]*$//' "$work/timed" > "$work/answers"
 diff - "$work/answers" <<END
+views that cost much more than a pass: 0 of 500
 100000 scattered tiles: 0 unneeded, 0 trimmed
 listing is about as quick as with a wider view: true
 trimming is about as quick as with a wider view: true
