@@ -69,6 +69,25 @@ fn time_views_elsewhere(tiles_across: Int) -> Duration {
   time
 }
 
+// The view is a window that's far off the picture on both axes, clipped to it.
+fn time_empty_view() {
+  start = Clock.monotonic()
+  var map = block(1024), oldest_alone = 0
+  storing = Clock.monotonic() - start
+  window = Area { low: [2_000_000, 2_000_000], high: [2_003_840, 2_002_160] }
+  picture = Area { low: [0, 0], high: [1024 * 256, 1024 * 256] }
+  map.set_view("window", View { area: window.overlap(picture), level: 22 })
+  for round in 0..1000 {
+    map.put(Tile { level: 22, position: [1024, round] }, 0)
+    oldest = Tile { level: 22, position: [0, round] }
+    if map.trim(map.size() - 1) == [(oldest, 0)] { oldest_alone += 1 }
+  }
+
+  trimming = Clock.monotonic() - start - storing
+  Console.print("trims beside an empty view that took the oldest tile alone: {oldest_alone}")
+  judge("those trims were quicker than the storing", trimming, limit: storing)
+}
+
 // The rest draws stores and views of every kind.
 
 const drawn_tiles = 40_000
@@ -158,4 +177,5 @@ fn main() {
   time_missing_overview(1_000_000, split: 2, finest_level: 22)
   (narrower, wider) = (time_views_elsewhere(998), time_views_elsewhere(1000))
   judge("the narrower views are about as quick", narrower, limit: wider * 3)
+  time_empty_view()
 }

@@ -18,4 +18,6 @@ trimming is about as quick as with a wider view: true
 trimmed beside views 998 tiles across: [[0, 0], [0, 1], [0, 2]]
 trimmed beside views 1000 tiles across: [[0, 0], [0, 1], [0, 2]]
 the narrower views are about as quick: true
+trims beside an empty view that took the oldest tile alone: 1000
+those trims were quicker than the storing: true
 END
