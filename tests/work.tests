@@ -1,5 +1,6 @@
 // Checks that a call with few tiles to look at and a short answer is cheap.
 
+import random
 import tasks
 import tilemap { Area, Grid, Tile, TileMap, View }
 
@@ -90,4 +91,42 @@ test "an overview that hasn't arrived is cheap, however scattered the finer tile
   picture = map.grid().area_of(Tile { level: 0, position: [0, 0] })
   map.set_view("picture", View { area: picture, level: 0 })
   expect tasks.isolated(limits: small_budget, () => map.unneeded()).is_empty()
+}
+
+// Returns a map with a block of 200 by 200 tiles at its finest level, which is 3.
+fn block_of(split: [Int; 3]) -> TileMap<Int, 3> {
+  var map = TileMap<Int, 3>(Grid([1, 1, 1], finest_level: 3, split))
+  for i in 0..40_000 {
+    map.put(Tile { level: 3, position: [i / 200, i % 200, 0] }, 0)
+  }
+
+  map
+}
+
+// Going through the store in each of these trims would take 350 million steps.
+fn check_trims_are_cheap(map: TileMap<Int, 3>) {
+  left = tasks.isolated(limits: small_budget, () => {
+    var trimmed = copy map
+    for _ in 0..10_000 { trimmed.trim(trimmed.size() - 1) }
+    trimmed.size()
+  })
+
+  expect left == map.size() - 10_000
+}
+
+test "empty views of any shape cost a trim next to nothing" {
+  var map = block_of(each([2, 2, 2], [100, 100, 1])), rng = random.new(each(1, 2))
+  edges = [Int.min_value(), -1_000_000, 0, 1, 200, 1_000_000, Int.max_value()]
+  for name in 0..30 {
+    var area = Area { low: [0; 3], high: [1; 3] }
+    while not area.is_empty() {
+      for axis in 0..3 {
+        (area.low[axis], area.high[axis]) = (edges[rng.below(7)], edges[rng.below(7)])
+      }
+    }
+
+    map.set_view("{name}", View { area, level: rng.below(4) })
+  }
+
+  check_trims_are_cheap(map)
 }
