@@ -101,11 +101,11 @@ Age goes by the order in which tiles were stored. Storing one again makes it the
 ## Speed
 `cover` takes time and memory for each wanted tile that the area touches, and time for the stored finer tiles that it looks through where one is missing. Nothing limits that, so asking for a whole world at street level will run out of memory. Where there are finer tiles but no coarser one, it also goes through every part of the tiles that they lie in, and each absent part is a hole of its own. With a large `split` that can be millions, so store an overview first.
 
-`unneeded` goes by the stored tiles, however wide a view is. So you can register a view just to keep a whole region.
+In `unneeded` and `trim`, each registered view costs at most about one pass through the store, in time and memory, whatever its level, its width or the `split`. So you can register a view just to keep a whole region. A pass goes quickly by a tile that's out of view, and may look at each level above one that's in view. An empty view costs next to nothing.
 
 `plan` takes one to a few times as long as covering the views that it names, plus a step for each open request. Other views cost it nothing, and nor do reports about tiles elsewhere. So don't name a view that's too wide to cover.
 
-`trim` does nothing within the budget. Otherwise it finds the tiles that the views draw, as `unneeded` does, and takes a step for each tile that it removes or passes over. For views the size of a screen, that doesn't grow with the store. A very wide view, or a `split` into more than 64 parts, makes it go through all the stored tiles.
+`trim` does nothing within the budget. Otherwise it finds the tiles that the views draw, as `unneeded` does, and takes a step for each tile that it removes or passes over. A view the size of a screen seldom needs a pass through a large store. But even for a screen, the cost grows with the stored finer tiles that covering it looks through.
 
 With a million tiles stored on 23 levels (or 4, for the last two rows), bench/main.stet measured these:
 
@@ -169,7 +169,8 @@ These are proved for every grid in one to four dimensions, with Int as the store
 - The built package copes with a million tiles (test/million_tiles.sh). The times under "Speed" aren't checked.
 - However large the `split`, a few stored tiles take little time and memory in `unneeded`, or in `cover` with an overview (tests/model.tests).
 - A plan is cheap beside a very wide view, or many failed and absent tiles (tests/plans.tests, tests/work.tests).
-- A trim is cheap within the budget, or when it takes one tile from many and the only view is a small one at their level (tests/work.tests).
+- A trim is cheap within the budget, or when it takes one tile from many and the views are empty, or small with few finer tiles to look through (tests/work.tests).
+- No view costs `unneeded` or `trim` much more than a pass through the store. That's timed for 500 drawn views, and for a few beside a million tiles (test/costly_views.sh).
 - A program that imports the package can be released, as can the example above (test/importers.sh).
 - `stet prove` fails when a new public call could overflow or use a bad index, even if nothing calls it (test/new_calls.sh). tests/guarded.stet sees to that, at a few numbers of dimensions. To have a call proved in all of one to four, add it to `use_all` in proved.stet.
 

@@ -166,6 +166,20 @@ internal fn Grid.cells<n>(self, area: Area<n>, level: Int) -> List<Area<n>> {
   cells
 }
 
+// Returns the number of cells that an area has at a level, or none if that's beyond a Size.
+internal fn Grid.cell_count<n>(self, area: Area<n>, level: Int) -> Size? {
+  require @has_level(level)
+
+  if area.is_empty() { return 0 }
+  var count: Size = 1
+  for axis, length in @span(level) {
+    (first, last) = (area.low[axis].floor_div(length), (area.high[axis] - 1).floor_div(length))
+    count = try Size.of(count * (i128(last) - first + 1))
+  }
+
+  count
+}
+
 // Returns the part of an area that lies in a tile, or none if they don't meet.
 internal fn Grid.clip<n>(self, area: Area<n>, tile: Tile<n>) -> Area<n>? {
   require @has_level(tile.level)

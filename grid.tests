@@ -75,3 +75,16 @@ test "a refusal says what's wrong" {
     == "there's no level 7, since levels go from 0 to 3"
   expect "{TooFarOut {}}" == "an edge of the tile is beyond the range of an Int"
 }
+
+test "an area's cells are counted without being listed" (low: [i8; 2], high: [i8; 2]) {
+  grid = Grid([3, 5], 2)
+  area = Area { low: [Int(low[0]), Int(low[1])], high: [Int(high[0]), Int(high[1])] }
+  for level in 0..=2 {
+    expect grid.cell_count(area, level) == grid.cells(area, level).size
+  }
+}
+
+test "an area may have too many cells to count" {
+  everywhere = Area { low: [Int.min_value(); 2], high: [Int.max_value(); 2] }
+  expect Grid([1, 1], 0).cell_count(everywhere, 0) is none
+}

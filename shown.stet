@@ -1,18 +1,19 @@
-// Finds the stored tiles that a view draws, with work that goes by the store and not the view.
+// Finds the stored tiles that a view draws, in at most about one pass through the store.
 
 part proofs/shown
 
-import ./area { Area }
+import ./area { Area, times_held }
 import ./best { best_tile, coarser_tile, finer_tile, has_complete_set, is_shown }
 import ./cover {
-  Cover, View, cover_view, has_gap, lacks_some_finer, nearest_coarser, share_coarser_tile,
-  shows_best, times_covered,
+  View, has_gap, is_in_one_tile, lacks_some_finer, nearest_coarser, nothing_is_finer,
+  share_coarser_tile,
 }
 import ./grid { Grid, Tile, share_coarser_tiles }
 import ./store { Store }
 
-// A cover can have a hole for each part of a tile. Up to this many, that's cheap enough.
-const few_parts = 64.0
+// A step is a look at one place in the store, such as a cell's tile. It takes about as long as
+// passing over this many stored tiles that aren't in view.
+const tiles_per_step = 16
 
 pub fn add_shown_tiles<T: Owned, n>(edit tiles: Set<Tile<n>>, store: Store<T, n>, view: View<n>) {
   require store.grid.has_level(view.level)
@@ -21,63 +22,167 @@ pub fn add_shown_tiles<T: Owned, n>(edit tiles: Set<Tile<n>>, store: Store<T, n>
     tiles.has(tile) == ((old tiles).has(tile) or is_shown(store, view, tile))
   }
 
-  // Both ways give the same tiles. The first suits a screen, and the second a whole region.
-  if is_cheap_to_cover(store.grid, view, store.values.size) {
-    add_from_cover(edit tiles, store, view)
-  } else {
-    add_from_store(edit tiles, store, view)
-  }
+  // Going by the view's cells suits a screen, and going by the stored tiles suits a whole region.
+  // Only trying tells what the cells will cost. So each try stops once it has cost about as much as
+  // what it would save: first a pass through the store, and then a test of each tile in view.
+  if add_from_cells(edit tiles, store, view, steps: store.values.size / tiles_per_step) { return }
+  in_view = tiles_in_view(store, view)
+
+  // A complete set of finer tiles in a plane takes about four steps for every three tiles.
+  if add_from_cells(edit tiles, store, view, steps: in_view.size * 3 / 2) { return }
+  add_from_list(edit tiles, store, view, in_view)
 }
 
-fn add_from_cover<T: Owned, n>(edit tiles: Set<Tile<n>>, store: Store<T, n>, view: View<n>) {
+// Goes through a view as a cover does, but keeps only the tiles. Returns false if it runs out of
+// steps, and then it may have added only some of them.
+fn add_from_cells<T: Owned, n>(
+  edit tiles: Set<Tile<n>>,
+  store: Store<T, n>,
+  view: View<n>,
+  steps: Size,
+) -> Bool {
   require store.grid.has_level(view.level)
 
-  claim every tile: Tile<n> {
-    tiles.has(tile) == ((old tiles).has(tile) or is_shown(store, view, tile))
+  claim every tile in old tiles { tiles.has(tile) }
+  claim every tile in tiles { (old tiles).has(tile) or is_shown(store, view, tile) }
+  claim if result {
+    every tile: Tile<n> {
+      if is_shown(store, view, tile) { tiles.has(tile) }
+    }
   }
 
-  cover = cover_view(store, view)
-  prove every tile: Tile<n> {
-    is_shown(store, view, tile) == any piece in cover.pieces { piece.tile == tile }
-  } by {
-    pieces_show_best(cover, store, view, tile)
+  var steps_left = steps
+  if not spend(edit steps_left, store.grid.cell_count(view.area, view.level)) { return false }
+  cells = store.grid.cells(view.area, view.level)
+  for done, cell in cells {
+    invariant every tile in old tiles { tiles.has(tile) }
+    invariant every tile in tiles { (old tiles).has(tile) or is_shown(store, view, tile) }
+    invariant every point: [Int; n] {
+      if times_held(cells[..done], point) > 0 and best_tile(store, view, point) is some(tile) {
+        tiles.has(tile)
+      }
+    }
+
+    wanted = store.grid.tile_at(view.level, cell.low)
+    if store.has(wanted) {
+      tiles.add(wanted)
+      continue
+    }
+
+    coarser = nearest_coarser(store, cell, view.level)
+    if not spend(edit steps_left, Size.of(view.level - (coarser?.level else 0))) { return false }
+    if coarser is some(tile) and has_gap(store, cell, view.level) {
+      tiles.add(tile)
+    } else if not add_finer(edit tiles, store, cell, view.level, edit steps_left) {
+      return false
+    }
   }
 
-  for piece in cover.pieces { tiles.add(piece.tile) }
+  true
 }
 
-fn add_from_store<T: Owned, n>(edit tiles: Set<Tile<n>>, store: Store<T, n>, view: View<n>) {
+// Adds the nearest tiles in a cell that are finer than `level`, or returns false if it runs out of
+// steps.
+fn add_finer<T: Owned, n>(
+  edit tiles: Set<Tile<n>>,
+  store: Store<T, n>,
+  cell: Area<n>,
+  level: Int,
+  edit steps_left: Size,
+) -> Bool {
+  require store.grid.has_level(level)
+  proved require is_in_one_tile(store.grid, cell, level)
+  decreases store.grid.finest_level() - level
+
+  claim terminates
+  claim adds_only_finer(tiles, old tiles, store, cell, level)
+  claim if result {
+    every point: [Int; n] {
+      if cell.holds(point) and finer_tile(store, level, point) is some(tile) { tiles.has(tile) }
+    }
+  }
+
+  if not store.has_finer(store.grid.tile_at(level, cell.low)) {
+    proof nothing_is_finer(store, cell, level)
+    return true
+  }
+
+  if not spend(edit steps_left, store.grid.cell_count(cell, level + 1)) { return false }
+  parts = store.grid.cells(cell, level + 1)
+  for done, part in parts {
+    invariant adds_only_finer(tiles, old tiles, store, cell, level)
+    invariant every point: [Int; n] {
+      if times_held(parts[..done], point) > 0 and finer_tile(store, level, point) is some(tile) {
+        tiles.has(tile)
+      }
+    }
+
+    child = store.grid.tile_at(level + 1, part.low)
+    if store.has(child) {
+      // Naming a point keeps the search short, and an importer's release may have to repeat it.
+      prove cell.holds(part.low) and finer_tile(store, level, part.low) == child
+      tiles.add(child)
+      continue
+    }
+
+    // allow(deep-input): Each call goes one level finer, and a grid has at most 63 levels.
+    if not add_finer(edit tiles, store, part, level + 1, edit steps_left) { return false }
+  }
+
+  true
+}
+
+// Takes some steps from those that are left, or returns false if there aren't enough. None stands
+// for too many to count.
+fn spend(edit steps_left: Size, steps: Size?) -> Bool {
+  if steps is not some(count) or count > steps_left { return false }
+  steps_left -= count
+  true
+}
+
+// Returns the stored tiles, of any level, that a view's area touches.
+fn tiles_in_view<T: Owned, n>(store: Store<T, n>, view: View<n>) -> List<Tile<n>> {
+  claim every tile in result { store.has(tile) }
+  claim every tile: Tile<n> {
+    if is_shown(store, view, tile) { result.has(tile) }
+  }
+
+  var in_view = List<Tile<n>>()
+  for tile, _ in store.values {
+    invariant every other in in_view { store.has(other) }
+    invariant every other: Tile<n> {
+      if is_shown(store, view, other) { _rest.has(other) or in_view.has(other) }
+    }
+
+    if store.grid.clip(view.area, tile) is not none { in_view.push(tile) }
+  }
+
+  in_view
+}
+
+// Adds those of some stored tiles that a view draws.
+fn add_from_list<T: Owned, n>(
+  edit tiles: Set<Tile<n>>,
+  store: Store<T, n>,
+  view: View<n>,
+  stored: [Tile<n>],
+) {
   require store.grid.has_level(view.level)
+  proved require every tile in stored { store.has(tile) }
 
   claim every tile: Tile<n> {
-    tiles.has(tile) == ((old tiles).has(tile) or is_shown(store, view, tile))
+    tiles.has(tile) == ((old tiles).has(tile) or (stored.has(tile) and is_shown(store, view, tile)))
   }
 
   var gaps = Map<Tile<n>, Bool>()
-  for tile, _ in store.values {
+  for done, tile in stored {
     invariant every other: Tile<n> {
       tiles.has(other)
-        == ((old tiles).has(other) or (not _rest.has(other) and is_shown(store, view, other)))
+        == ((old tiles).has(other) or (stored[..done].has(other) and is_shown(store, view, other)))
     }
 
     if is_drawn(store, view, tile, edit gaps) { tiles.add(tile) }
   }
-}
-
-// Whether a view touches no more tiles than are stored, and each has few parts. The products are
-// floats because they can be far beyond an Int.
-fn is_cheap_to_cover<n>(grid: Grid<n>, view: View<n>, stored: Size) -> Bool {
-  require grid.has_level(view.level)
-
-  (first, beyond) =
-    (grid.tile_at(view.level, view.area.low), grid.tile_at(view.level, view.area.high))
-  var touched = 1.0, parts = 1.0
-  for axis in 0..n {
-    touched *= F64(i128(beyond.position[axis]) - first.position[axis] + 1)
-    parts *= F64(grid.split[axis])
-  }
-
-  touched <= F64(stored) and parts <= few_parts
 }
 
 // Whether a view draws a stored tile. `gaps` remembers which wanted tiles' finer ones have a gap,

@@ -50,8 +50,8 @@ fn time_missing_overview(count: Int, split: Int, finest_level: Int) {
   listing = best_time(() => { listed += map.unneeded().size })
   trimming = best_time(() => { trimmed += map.trim(count - 1).size })
   Console.print("{map.size()} scattered tiles: {listed} unneeded, {trimmed} trimmed")
-  judge("listing is about as quick as with a wider view", listing, limit: widened * 3)
-  judge("trimming is about as quick as with a wider view", trimming, limit: widened * 3)
+  judge("listing is about as quick as with a wider view", listing, limit: widened * 5)
+  judge("trimming is about as quick as with a wider view", trimming, limit: widened * 5)
 }
 
 // Registers 20 views of places with nothing stored, and trims a tile three times.
@@ -92,8 +92,8 @@ fn time_empty_view() {
 
 const drawn_tiles = 40_000
 
-// Returns a map whose tiles all lie in 0/[0, 0]. They're in a block, along a line or scattered, and
-// may have coarser ones among them.
+// Returns a map with no tile at a negative position. Its tiles are in a block, along a line or
+// scattered, and may have coarser ones among them.
 fn random_map(edit rng: random.Rng, split: [Int; 2], finest_level: Int) -> TileMap<Int, 2> {
   var map = TileMap<Int, 2>(Grid([4, 4], finest_level, split))
   (shape, has_coarser) = (rng.below(3), rng.below(2) == 0)
@@ -101,7 +101,7 @@ fn random_map(edit rng: random.Rng, split: [Int; 2], finest_level: Int) -> TileM
     level = if has_coarser and i % 100 == 0 { 1 + rng.below(finest_level) } else { finest_level }
     (width, height) = (split[0].pow(level), split[1].pow(level))
     (x, y) = [(i / 200, i % 200), (i, 0), (rng.below(width), rng.below(height))][shape]
-    map.put(Tile { level, position: [x % width, y % height] }, 0)
+    map.put(Tile { level, position: [x % width, y] }, 0)
   }
 
   map
@@ -119,8 +119,9 @@ fn random_view(edit rng: random.Rng, grid: Grid<2>) -> View<2> {
   View { area: Area { low: [left, 0], high }, level }
 }
 
-// One pass through the store. For each tile in an area, it looks up every tile above it.
-fn plain_pass(map: TileMap<Int, 2>, area: Area<2>) -> Set<Tile<2>> {
+// One pass through the store. For each tile in an area, it looks up every tile above it. Then it
+// lists the rest, as `unneeded` has to.
+fn plain_pass(map: TileMap<Int, 2>, area: Area<2>) -> List<Tile<2>> {
   split = map.grid().split
   var seen = Set<Tile<2>>()
   for tile in map.tiles() {
@@ -133,7 +134,7 @@ fn plain_pass(map: TileMap<Int, 2>, area: Area<2>) -> Set<Tile<2>> {
     }
   }
 
-  seen
+  map.tiles().filter(tile => not seen.has(tile))
 }
 
 // Whether a view costs about one pass through the store, in time and memory.

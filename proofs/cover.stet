@@ -25,7 +25,7 @@ pub spec fn lacks_some_finer<T: Owned, n>(store: Store<T, n>, cell: Area<n>, lev
   }
 }
 
-proof fn nothing_is_finer<T: Owned, n>(store: Store<T, n>, cell: Area<n>, level: Int) {
+pub proof fn nothing_is_finer<T: Owned, n>(store: Store<T, n>, cell: Area<n>, level: Int) {
   require is_in_one_tile(store.grid, cell, level)
   require not store.has_finer(store.grid.tile_over(level, cell.low))
 

@@ -1,20 +1,17 @@
 part of shown
 
-proof fn pieces_show_best<T: Owned, n>(
-  cover: Cover<n>,
+// Whether a set has only grown, and only by the nearest finer tiles of points in a cell.
+spec fn adds_only_finer<T: Owned, n>(
+  tiles: Set<Tile<n>>,
+  before: Set<Tile<n>>,
   store: Store<T, n>,
-  view: View<n>,
-  tile: Tile<n>,
-) {
-  require shows_best(cover.pieces, cover.holes, store, view)
-  require every point: [Int; n] {
-    times_covered(cover.pieces, cover.holes, point) == Int(view.area.holds(point))
-  }
-
-  claim is_shown(store, view, tile) == any piece in cover.pieces { piece.tile == tile }
-
-  prove every piece in cover.pieces { is_shown(store, view, piece.tile) } by {
-    prove times_covered(cover.pieces, cover.holes, piece.area.low) > 0
+  cell: Area<n>,
+  level: Int,
+) -> Bool {
+  (every tile in before { tiles.has(tile) }) and every tile in tiles {
+    before.has(tile) or any point: [Int; n] {
+      cell.holds(point) and finer_tile(store, level, point) == tile
+    }
   }
 }
 

@@ -130,3 +130,14 @@ test "empty views of any shape cost a trim next to nothing" {
 
   check_trims_are_cheap(map)
 }
+
+test "a small view costs a trim little, however many finer tiles it hides" {
+  var map = block_of([10, 10, 1])
+  view = View { area: Area { low: [0, 0, 0], high: [100, 30, 1] }, level: 1 }
+  map.set_view("screen", view)
+
+  // With a gap in the block, the view is drawn from a coarser level, its own or the next finer one.
+  map.remove(Tile { level: 3, position: [0, 0, 0] })
+  for tile in map.cover(View { ..view, level: each(0, 1, 2) }).fetch { map.put(tile, 0) }
+  check_trims_are_cheap(map)
+}
