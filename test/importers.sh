@@ -7,7 +7,10 @@ work=$(mktemp -d)
 trap 'rm -rf "$work"' EXIT
 cd "$work"
 stet new . tool empty
-stet add "$package" local/tilemap
+stet add "$package" local/tilemap > added 2>&1 || { cat added; exit 1; }
+
+# Which claims a release can use depends on the program, so no loop may need one in order to end.
+if grep 'may not terminate' added; then exit 1; fi
 
 # Prints the lines of README.md's code block in the given language.
 readme_block() {
@@ -20,8 +23,8 @@ out/main > printed
 readme_block text | diff - printed
 
 # A release looks at the package afresh for each stored type and number of dimensions. So this makes
-# every call, with values that can and can't be copied, in more dimensions than the proofs reach.
-# Its `must` lines ask for proofs that an ordinary release doesn't.
+# every call, with values that can and can't be copied or have claims, in more dimensions than the
+# proofs reach. Its `must` lines ask for proofs that an ordinary release doesn't.
 cat > src/main.stet <<'END'
 must only panic explicitly
 must terminate
@@ -29,6 +32,9 @@ must terminate
 import local/tilemap { Area, Grid, Tile, TileMap, View }
 
 unique type Texture { id: Int }
+
+type Picture { width: Size, pixels: List<u8> }
+  claim @pixels.size == @width
 
 fn use_all<T: Owned, n>(take value: T) {
   var map = TileMap<T, n>(Grid([4; n], finest_level: 1))
@@ -59,6 +65,8 @@ fn main() {
   use_all<Texture, 2>(Texture { id: 1 })
   use_all<Text, 3>("voxels")
   use_all<Int, 5>(0)
+  use_all<Picture, 2>(Picture { width: 1, pixels: [0] })
+  use_all<TileMap<Int, 1>, 1>(TileMap<Int, 1>(Grid([4], finest_level: 1)))
 }
 END
 stet release
@@ -75,5 +83,11 @@ diff - printed <<END
 2 1000
 0 1 0
 32 false true true
+2 1000
+0 1 0
+4 false true true
+2 1000
+0 1 0
+2 false true true
 2 1000
 END
