@@ -99,10 +99,15 @@ pub spec fn Ages.stamp(self, slot: Int) -> Int {
 }
 
 // A number that's greater than every stamp.
-pub spec fn Ages.next_stamp(self) -> Int { @stamps.next }
+spec fn Ages.next_stamp(self) -> Int { @stamps.next }
 
 pub spec fn Ages.stamp_or_next(self, slot: Size?) -> Int {
   if slot is some(at) and at < @size() { @stamp(at) } else { @next_stamp() }
+}
+
+// The number of entries that are older than a slot's. None stands for the end of the order.
+pub spec fn Ages.count_before(self, slot: Size?) -> Int {
+  @stamps.by_slot.count(stamp => stamp < @stamp_or_next(slot))
 }
 
 // Whether a slot has become the newest, and the others have kept their ages.

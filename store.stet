@@ -42,8 +42,10 @@ pub fn Store.oldest(self, count: Size, kept: Set<Tile<n>>) -> List<Tile<n>> {
   }
 
   var tiles = List<Tile<n>>(), next = @ages.oldest()
-  while tiles.size < count and next is some(slot) {
-    decreases @ages.next_stamp() - @ages.stamp_or_next(next)
+
+  // The loop counts its steps so that an importer's release can see that it ends, with no claims.
+  for passed in 0..@ages.size() {
+    invariant @ages.count_before(next) == passed
     invariant tiles.size <= count and @are_oldest_first(tiles)
     invariant every tile: Tile<n> {
       tiles.has(tile)
@@ -52,6 +54,8 @@ pub fn Store.oldest(self, count: Size, kept: Set<Tile<n>>) -> List<Tile<n>> {
           and stamp < @ages.stamp_or_next(next))
     }
 
+    if tiles.size == count { break }
+    slot = next else never
     tile = @values.key_at(slot)
     if not kept.has(tile) { tiles.push(tile) }
     next = @ages.next(slot)
