@@ -231,6 +231,40 @@ test "an absent tile gives its place to a coarser one, until absences are forgot
   expect plan_four(edit map) == starts([at(3, 0)])
 }
 
+test "an absence isn't recorded if its request was open when reports were forgotten" {
+  var map = map_of(view_of(0, 10, 3))
+  expect plan_one(edit map, now: 0) == starts([at(3, 0)])
+  map.forget_reports()
+  expect plan_one(edit map, now: 0) == starts([])
+  map.report_absent(at(3, 0))
+  expect map.open_requests().is_empty()
+  expect plan_one(edit map, now: 0) == starts([at(3, 0)])
+  map.report_absent(at(3, 0))
+  expect plan_one(edit map, now: 0) == starts([at(2, 0)])
+}
+
+test "forgetting doesn't affect a later request, or a later failure" {
+  var map = map_of()
+  expect map.plan(["main"], limit: 2, preview_depth: 0, now: 0) == starts([at(3, 1), at(3, 2)])
+  map.forget_reports()
+  expect map.plan(["main"], limit: 3, preview_depth: 0, now: 0) == starts([at(3, 0)])
+  map.report_absent(at(3, 0))
+  map.report_absent(at(3, 1))
+  map.report_failure(at(3, 2), at: 0)
+  expect map.plan(["main"], limit: 3, preview_depth: 0, now: 0)
+    == Plan { start: [at(3, 1), at(2, 0)], ask_again_at: 1000 }
+}
+
+test "a request that's canceled and started again after forgetting counts as usual" {
+  var map = map_of(view_of(0, 10, 3))
+  expect plan_one(edit map, now: 0) == starts([at(3, 0)])
+  map.forget_reports()
+  expect map.plan([], limit: 1, preview_depth: 0, now: 0) == Plan { cancel: [at(3, 0)] }
+  expect plan_one(edit map, now: 0) == starts([at(3, 0)])
+  map.report_absent(at(3, 0))
+  expect plan_one(edit map, now: 0) == starts([at(2, 0)])
+}
+
 test "nothing is loaded for an absent tile while a complete finer set is shown" {
   var map = map_of(view_of(0, 20, 2), stored: [at(3, 0), at(3, 1)])
   expect plan_four(edit map) == starts([at(2, 0)])
