@@ -146,6 +146,25 @@ fn trim_while_loading<n>(
   (first, second)
 }
 
+// A request that was open when reports were forgotten doesn't leave its tile marked absent, even if
+// there's a plan before its answer, and any other answers come first.
+fn answer_after_forgetting<n>(
+  edit map: TileMap<Int, n>,
+  names: [Text],
+  limit: Int,
+  depth: Int,
+  now: Int,
+  answered: [Tile<n>],
+) {
+  claim every tile: Tile<n> {
+    if (old map).requests.open.has(tile) { not map.requests.absent.has(tile) }
+  }
+
+  map.forget_reports()
+  _ = map.plan(names, limit, depth, now) catch _ { return }
+  for tile in answered { map.report_absent(tile) }
+}
+
 // Generic code is proved for each number of dimensions that it's used with, so these use the whole
 // package with one to four. A method that `use_all` leaves out is proved with a few sizes of
 // the compiler's choosing.
@@ -167,8 +186,7 @@ fn use_all<n>(grid: Grid<n>, tile: Tile<n>, view: View<n>) {
   _ = (plan_and_store(edit map, ["view"], limit: 1, depth: 1, now: 0, tile), map.open_requests())
   _ = trim_while_loading(edit map, "view", depth: 1, budget: 0)
   map.report_failure(tile, at: 0)
-  map.report_absent(tile)
-  map.forget_reports()
+  answer_after_forgetting(edit map, ["view"], limit: 1, depth: 1, now: 0, [tile])
   map.remove_view("view")
   _ = (map.size(), map.has(tile), map.get(tile))
 }

@@ -9,6 +9,8 @@ data Loader<n> {
   world: World<n>,
   views: Map<Text, View<n>> = Map(),
   open: Set<Tile<n>> = Set(),
+  // The tiles that have been started since reports were last forgotten.
+  started_since: Set<Tile<n>> = Set(),
   absent: Set<Tile<n>> = Set(),
   // The time of each failure that hasn't been cleared.
   failures: Map<Tile<n>, List<Int>> = Map(),
@@ -67,6 +69,7 @@ fn Loader.plan<n>(edit self, map: TileMap<Int, n>, query: Query) -> Plan<n> {
   for tile in useful {
     if @open.size < query.limit and not @open.has(tile) and @wait_end(tile, query.now) is none {
       @open.add(tile)
+      @started_since.add(tile)
       plan.start.push(tile)
     }
   }
@@ -188,7 +191,9 @@ fn compare<n>(empty: World<n>, reach: Int, seed: u64) {
         }
         1 => {
           map.report_absent(tile)
-          if loader.open.swap_remove(tile) { loader.absent.add(tile) }
+          if loader.open.swap_remove(tile) and loader.started_since.has(tile) {
+            loader.absent.add(tile)
+          }
         }
         else => {}
       }
@@ -198,6 +203,7 @@ fn compare<n>(empty: World<n>, reach: Int, seed: u64) {
       map.forget_reports()
       loader.failures.clear()
       loader.absent.clear()
+      loader.started_since.clear()
     }
 
     query = random_query(edit rng, names, now)
