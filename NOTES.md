@@ -20,6 +20,7 @@
 14. Each tile that a trim removes comes back to me once, with the value that I last stored for it. Every other tile stays as it was.
 15. A trim only removes unneeded tiles, so it never changes a registered view or a plan.
 16. No registered view makes a trim, or listing the unneeded tiles, cost much more than one pass through the store, in time or memory. An empty view costs next to nothing.
+17. A request that was open when I forgot reports never leaves its tile marked absent.
 
 ## Other rules
 - A set of finer tiles is complete if it covers the part of the missing tile that lies in the requested area. It needn't cover the whole tile, and may mix levels. So a pan can switch a missing tile from finer tiles to a coarser one.

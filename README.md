@@ -89,7 +89,9 @@ Answer each request in one of three ways:
 - `report_failure` makes the tile wait 1,000 ms from the time that you give. Each further failure doubles its wait, up to 60,000 ms. `ask_again_at` is the earliest time at which a useful tile's wait will end, or none if none is waiting.
 - `report_absent` says that the server has no such tile, so it isn't started again.
 
-A report is ignored if the tile has no open request. Call `forget_reports` when the network is back or a recording has grown. It leaves open requests alone. Until then, each failed or absent tile takes a little memory.
+A report is ignored if the tile has no open request. Call `forget_reports` when the network is back or a recording has grown. Until then, each failed or absent tile takes a little memory.
+
+Forgetting closes no request, but the server may already have answered those that are open. So if you report one of them absent, that only closes it, and the next plan may start the tile again. A failure counts as usual, and so does any request that's started after the last forgetting.
 
 ## Trimming
 Call `trim` after each frame, with the number of tiles that you have room for. It removes unneeded tiles, oldest first, and stops as soon as the store is within the budget. It returns each `(tile, value)` in that order, so that you can free it. A negative budget fails with `NegativeBudget` and changes nothing.
@@ -151,6 +153,7 @@ These are proved for every grid in one to four dimensions, with Int as the store
 - Any tile that a plan starts is drawn by a named view if it's stored at once (proved.stet).
 - A plan is refused just for an unknown name or a negative limit or depth, and then nothing changes.
 - A report closes its tile's request, and records the wait or absence that "Loading" gives. It affects no other tile, and changes nothing if there's no request.
+- A request that was open when you forgot reports is closed by an absence, which isn't recorded. One that's started later counts as usual.
 - A stored tile has no request, failure or absence. `forget_reports` clears every failure and absence, and no request.
 - Plans and reports change no stored tile or view, which are all that `cover` and `unneeded` read.
 

@@ -162,7 +162,15 @@ fn answer_after_forgetting<n>(
 
   map.forget_reports()
   _ = map.plan(names, limit, depth, now) catch _ { return }
-  for tile in answered { map.report_absent(tile) }
+  for tile in answered {
+    invariant every other: Tile<n> {
+      if (old map).requests.open.has(other) {
+        not map.requests.is_fresh(other) and not map.requests.absent.has(other)
+      }
+    }
+
+    map.report_absent(tile)
+  }
 }
 
 // Generic code is proved for each number of dimensions that it's used with, so these use the whole

@@ -32,13 +32,19 @@ type Wait = Int where first_wait_ms <= it <= longest_wait_ms
 pub data Failure { at: Int, wait_ms: Wait }
 
 pub type Requests<n> {
-  pub readonly open: Set<Tile<n>>,
+  // For each open request, the number of forgettings before it was started.
+  pub readonly open: Map<Tile<n>, Int>,
   pub readonly failures: Map<Tile<n>, Failure>,
   // The tiles that the server doesn't have.
   pub readonly absent: Set<Tile<n>>,
+  // The number of times that reports have been forgotten.
+  forgettings: Int,
 }
+  claim every _, started in @open { started <= @forgettings }
 
-pub fn Requests.new() -> Requests<n> { Requests { open: Set(), failures: Map(), absent: Set() } }
+pub fn Requests.new() -> Requests<n> {
+  Requests { open: Map(), failures: Map(), absent: Set(), forgettings: 0 }
+}
 
 // Cancels the requests that aren't useful, and then starts useful tiles, in order, up to the limit.
 pub fn Requests.plan(edit self, useful: Set<Tile<n>>, limit: Int, now: Int) -> Plan<n> {
@@ -57,7 +63,7 @@ pub fn Requests.plan(edit self, useful: Set<Tile<n>>, limit: Int, now: Int) -> P
   cancel = @open.keys().filter(tile => not useful.has(tile))
   for done, tile in cancel {
     invariant every other: Tile<n> {
-      @open.has(other) == ((old @open).has(other) and not cancel[..done].has(other))
+      @open.get(other) == if cancel[..done].has(other) { none } else { (old @open).get(other) }
     }
 
     @open.swap_remove(tile)
@@ -68,6 +74,14 @@ pub fn Requests.plan(edit self, useful: Set<Tile<n>>, limit: Int, now: Int) -> P
   for done, tile in tiles {
     invariant every other: Tile<n> {
       @open.has(other) == (plan.start.has(other) or ((old @open).has(other) and useful.has(other)))
+    }
+
+    invariant every other, started in @open {
+      if plan.start.has(other) {
+        started == @forgettings
+      } else {
+        (old @open).get(other) == started
+      }
     }
 
     invariant every started in plan.start {
@@ -88,7 +102,7 @@ pub fn Requests.plan(edit self, useful: Set<Tile<n>>, limit: Int, now: Int) -> P
       end = failure.at.checked_add(failure.wait_ms) else continue
       plan.ask_again_at = min(plan.ask_again_at else end, end)
     } else if @open.size < limit {
-      @open.add(tile)
+      @open[tile] = @forgettings
       plan.start.push(tile)
     }
   }
@@ -103,7 +117,7 @@ pub fn Requests.arrive(edit self, tile: Tile<n>) {
 }
 
 pub fn Requests.report_failure(edit self, tile: Tile<n>, at: Int) {
-  if not @open.swap_remove(tile) { return }
+  if @open.swap_remove(tile) is none { return }
   wait_ms = match @failures.get(tile) {
     some(last) => min(2 * last.wait_ms, longest_wait_ms)
     none => first_wait_ms
@@ -113,12 +127,14 @@ pub fn Requests.report_failure(edit self, tile: Tile<n>, at: Int) {
 }
 
 pub fn Requests.report_absent(edit self, tile: Tile<n>) {
-  if @open.swap_remove(tile) { @absent.add(tile) }
+  // The answer to a request from before the last forgetting may be out of date.
+  if @open.swap_remove(tile) == @forgettings { @absent.add(tile) }
 }
 
 pub fn Requests.forget_reports(edit self) {
   @failures.clear()
   @absent.clear()
+  @forgettings += 1
 }
 
 // The claims are written in terms of these definitions.
@@ -128,6 +144,9 @@ pub spec fn Requests.wait_end(self, tile: Tile<n>, now: Int) -> Int? {
   last = try @failures.get(tile)
   if now < last.at + last.wait_ms and not @open.has(tile) { last.at + last.wait_ms } else { none }
 }
+
+// Whether a tile has an open request that was started after reports were last forgotten.
+pub spec fn Requests.is_fresh(self, tile: Tile<n>) -> Bool { @open.get(tile) == @forgettings }
 
 // Whether a tile is neither open nor waiting.
 pub spec fn Requests.is_ready(self, tile: Tile<n>, now: Int) -> Bool {
@@ -150,7 +169,9 @@ pub spec fn Requests.follows(self, before: Requests<n>, plan: Plan<n>, limit: In
     and (plan.start.is_empty() or @open.size <= limit)
     and every tile: Tile<n> {
       @open.has(tile)
-        == (plan.start.has(tile) or (before.open.has(tile) and not plan.cancel.has(tile)))
+          == (plan.start.has(tile) or (before.open.has(tile) and not plan.cancel.has(tile)))
+        and @is_fresh(tile)
+          == (plan.start.has(tile) or (before.is_fresh(tile) and not plan.cancel.has(tile)))
     }
 }
 
@@ -162,6 +183,7 @@ pub spec fn Requests.differs_only_at(self, before: Requests<n>, tile: Tile<n>) -
   every other: Tile<n> {
     other == tile
       or (@open.has(other) == before.open.has(other)
+        and @is_fresh(other) == before.is_fresh(other)
         and @failures.get(other) == before.failures.get(other)
         and @absent.has(other) == before.absent.has(other))
   }

@@ -376,24 +376,28 @@ pub fn TileMap.report_failure(edit self, tile: Tile<n>, at: Int) {
 }
 
 // Closes a request for a tile that the server doesn't have. Plans load a coarser one in its place.
-// Does nothing if it has no open request.
+// If the request was open when reports were forgotten, it's only closed, so the tile can be started
+// again. Does nothing if it has no open request.
 pub fn TileMap.report_absent(edit self, tile: Tile<n>) {
   claim @differs_only_in_requests(old self) and @requests.differs_only_at(old @requests, tile)
   claim not @requests.open.has(tile) and identical(@requests.failures, old @requests.failures)
-  claim if (old @requests).open.has(tile) {
+  claim if (old @requests).is_fresh(tile) {
     @requests.absent.has(tile)
   } else {
-    identical(self, old self)
+    identical(@requests.absent, old @requests.absent)
   }
+
+  claim if not (old @requests).open.has(tile) { identical(self, old self) }
 
   @requests.report_absent(tile)
 }
 
 // Forgets every failure and absence, as when the network is back or a recording has grown. Open
-// requests stay open.
+// requests stay open, but an absence that answers one of them won't be recorded.
 pub fn TileMap.forget_reports(edit self) {
   claim @differs_only_in_requests(old self) and identical(@requests.open, old @requests.open)
   claim @requests.failures.is_empty() and @requests.absent.is_empty()
+  claim every tile: Tile<n> { not @requests.is_fresh(tile) }
 
   @requests.forget_reports()
 }

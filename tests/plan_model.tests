@@ -120,20 +120,23 @@ fn check_plan<n>(
 }
 
 // Answers requests in any order, while trimming to a budget, or else removing every unneeded tile.
-// No tile may be answered twice, and there are only so many, so loading ends.
+// No tile may be answered twice, and there are only so many, so loading ends. An absence isn't an
+// answer if its request is `outdated`, which means that it was open when reports were forgotten.
 fn check_loading_ends<n>(
   take map: TileMap<Int, n>,
+  take outdated: Set<Tile<n>>,
   query: Query,
   budget: Int?,
   edit rng: random.Rng,
 ) {
   var answered = Set<Tile<n>>()
   loop {
-    _ = ask(edit map, query)
+    for tile in ask(edit map, query).cancel { outdated.swap_remove(tile) }
     open = map.open_requests()
     tile = rng.choice(open) else return
-    expect answered.add(tile)
-    if rng.below(3) == 0 { map.report_absent(tile) } else { map.put(tile, 0) }
+    (is_absent, is_outdated) = (rng.below(3) == 0, outdated.swap_remove(tile))
+    expect (is_absent and is_outdated) or answered.add(tile)
+    if is_absent { map.report_absent(tile) } else { map.put(tile, 0) }
     if budget is some(size) {
       map.trim(size)
     } else {
@@ -214,8 +217,9 @@ fn compare<n>(empty: World<n>, reach: Int, seed: u64) {
   }
 
   query = Query { names, limit: 1 + rng.below(6), depth: rng.below(4), now: Int.max_value() }
-  check_loading_ends(map, query, budget: none, edit rng)
-  check_loading_ends(map, query, budget: rng.below(map.size() + 3), edit rng)
+  outdated = loader.open.difference(loader.started_since)
+  check_loading_ends(map, outdated, query, budget: none, edit rng)
+  check_loading_ends(map, outdated, query, budget: rng.below(map.size() + 3), edit rng)
 }
 
 test "plans for a line agree with the model" (seed: u64) {
