@@ -29,3 +29,22 @@ END
   out/main > printed
   echo 1 | diff - printed
 done
+
+for dimensions in 17 33; do
+  cat > src/main.stet <<END
+import local/tilemap { Area, Grid, TileMap, View }
+
+const n = $dimensions
+
+fn main() {
+  var map = TileMap<Int, n>(Grid([4; n], finest_level: 1))
+  map.set_view("main", View { area: Area { low: [0; n], high: [1; n] }, level: 1 })
+  for tile in map.plan(["main"], limit: 2, preview_depth: 1, now: 0).start {
+    Console.print("{tile.level} {tile.position == [0; n]}")
+  }
+}
+END
+  stet release
+  out/main > printed
+  printf '0 true\n1 true\n' | diff - printed
+done
