@@ -174,8 +174,8 @@ fn answer_after_forgetting<n>(
 }
 
 // Generic code is proved for each number of dimensions that it's used with, so these use the whole
-// package with one to four. A method that `use_all` leaves out is proved with a few sizes of
-// the compiler's choosing.
+// package with one to four, and with too many for a proof to take the axes one by one. A method
+// that `use_all` leaves out is proved with a few sizes of the compiler's choosing.
 
 pub fn use_line(grid: Grid<1>, tile: Tile<1>, view: View<1>) { use_all(grid, tile, view) }
 
@@ -184,6 +184,8 @@ pub fn use_plane(grid: Grid<2>, tile: Tile<2>, view: View<2>) { use_all(grid, ti
 pub fn use_volume(grid: Grid<3>, tile: Tile<3>, view: View<3>) { use_all(grid, tile, view) }
 
 pub fn use_moving_volume(grid: Grid<4>, tile: Tile<4>, view: View<4>) { use_all(grid, tile, view) }
+
+pub fn use_many_axes(grid: Grid<33>, tile: Tile<33>, view: View<33>) { use_all(grid, tile, view) }
 
 fn use_all<n>(grid: Grid<n>, tile: Tile<n>, view: View<n>) {
   var map = TileMap<Int, n>(Grid(grid.tile_size, grid.finest_level(), grid.split))

@@ -39,7 +39,11 @@ type Picture { width: Size, pixels: List<u8> }
 fn use_all<T: Owned, n>(take value: T) {
   var map = TileMap<T, n>(Grid([4; n], finest_level: 1))
   tile = Tile { level: 0, position: [0; n] }
-  area = Area { low: [0; n], high: [99; n] }.overlap(map.grid().area_of(tile))
+
+  // The window is thin on any axis after the fifth, or it would touch too many tiles.
+  var window = Area { low: [0; n], high: [1; n] }
+  for axis in 0..min(n, 5) { window.high[axis] = 99 }
+  area = window.overlap(map.grid().area_of(tile))
   _ = map.put(tile, value)
   map.set_view("window", View { area, level: 1 })
   cover = map.cover(map.view("window") else panic("the view is registered"))
@@ -67,6 +71,7 @@ fn main() {
   use_all<Int, 5>(0)
   use_all<Picture, 2>(Picture { width: 1, pixels: [0] })
   use_all<TileMap<Int, 1>, 1>(TileMap<Int, 1>(Grid([4], finest_level: 1)))
+  use_all<Picture, 100>(Picture { width: 1, pixels: [0] })
 }
 END
 stet release
@@ -89,5 +94,8 @@ diff - printed <<END
 2 1000
 0 1 0
 2 false true true
+2 1000
+0 1 0
+32 false true true
 2 1000
 END
