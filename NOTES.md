@@ -11,7 +11,7 @@
 5. I'm told to fetch just the tiles that my area lacks at my level, once each, and the most useful first.
 6. Removing tiles that are listed as unneeded never changes a registered view, and every tile that no view uses is listed.
 7. A stored tile stays as I stored it until I replace or remove it, or a trim hands it back.
-8. I can release a program that imports the package, whatever I store and in any number of dimensions.
+8. I can release a program that imports the package, whatever I store and in any number of dimensions. A claim on my stored type never stops that, even under `must terminate`.
 9. No tile is started while it's stored, open, waiting or absent, or beyond my limit. No room is left unused while a useful tile could start.
 10. Every tile that I'm told to start would be drawn by a named view if it arrived at once. So while the views stay still and nothing fails, loading ends, even if I keep removing unneeded tiles, or trimming to any budget.
 11. Plans and reports never change a cover or the unneeded tiles, and removing unneeded tiles never changes a plan.

@@ -138,6 +138,9 @@ fn Patch.sharpness<n>(self, level: Int) -> Int {
 
 // Returns twice the distance between the two middles, on the axis where it's greatest.
 fn distance_from_middle<n>(cell: Area<n>, area: Area<n>) -> i128 {
+  claim result >= 0 and every axis in 0..n { distance_on(cell, area, axis) <= result }
+  claim result == 0 or any axis in 0..n { distance_on(cell, area, axis) == result }
+
   var distance: i128 = 0
   for axis in 0..n {
     offset = i128(cell.low[axis]) + cell.high[axis] - area.low[axis] - area.high[axis]

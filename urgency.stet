@@ -55,12 +55,21 @@ pub spec fn sharpness_at<T: Owned, n>(store: Store<T, n>, view: View<n>, point: 
 pub spec fn off_center<n>(grid: Grid<n>, view: View<n>, tile: Tile<n>) -> Int {
   opaque
 
+  claim result >= 0 and every axis in 0..n { off_center_on(grid, view, tile, axis) <= result }
+  claim result == 0 or any axis in 0..n { off_center_on(grid, view, tile, axis) == result }
+
   var greatest = 0
   for axis in 0..n {
-    before = max(grid.low_edge(tile, axis) - view.area.low[axis], 0)
-    after = max(view.area.high[axis] - grid.high_edge(tile, axis), 0)
-    greatest = max(greatest, max(before - after, after - before))
+    greatest = max(greatest, off_center_on(grid, view, tile, axis))
   }
 
   greatest
+}
+
+spec fn off_center_on<n>(grid: Grid<n>, view: View<n>, tile: Tile<n>, axis: Int) -> Int {
+  require 0 <= axis < n
+
+  before = max(grid.low_edge(tile, axis) - view.area.low[axis], 0)
+  after = max(view.area.high[axis] - grid.high_edge(tile, axis), 0)
+  max(before - after, after - before)
 }

@@ -92,6 +92,13 @@ proof fn rounding_keeps_order(start: Int, end: Int, scale: Int, size: Int) {
     <= F64(size)
 }
 
+// Twice the distance between the two middles on one axis.
+spec fn distance_on<n>(cell: Area<n>, area: Area<n>, axis: Int) -> Int {
+  require 0 <= axis < n
+
+  (cell.low[axis] + cell.high[axis] - area.low[axis] - area.high[axis]).abs()
+}
+
 // Whether a missing tile's cell and sharpness say what the rule for fetching does.
 spec fn is_ranked_right<T: Owned, n>(gap: Missing<n>, store: Store<T, n>, view: View<n>) -> Bool {
   opaque
