@@ -185,7 +185,9 @@ pub fn use_volume(grid: Grid<3>, tile: Tile<3>, view: View<3>) { use_all(grid, t
 
 pub fn use_moving_volume(grid: Grid<4>, tile: Tile<4>, view: View<4>) { use_all(grid, tile, view) }
 
-pub fn use_many_axes(grid: Grid<33>, tile: Tile<33>, view: View<33>) { use_all(grid, tile, view) }
+pub fn use_many_axes(grid: Grid<1000>, tile: Tile<1000>, view: View<1000>) {
+  use_all(grid, tile, view)
+}
 
 fn use_all<n>(grid: Grid<n>, tile: Tile<n>, view: View<n>) {
   var map = TileMap<Int, n>(Grid(grid.tile_size, grid.finest_level(), grid.split))

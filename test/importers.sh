@@ -71,7 +71,7 @@ fn main() {
   use_all<Int, 5>(0)
   use_all<Picture, 2>(Picture { width: 1, pixels: [0] })
   use_all<TileMap<Int, 1>, 1>(TileMap<Int, 1>(Grid([4], finest_level: 1)))
-  use_all<Picture, 100>(Picture { width: 1, pixels: [0] })
+  use_all<Picture, 1000>(Picture { width: 1, pixels: [0] })
 }
 END
 stet release
