@@ -31,7 +31,7 @@ pub fn Area.overlap<n>(self, other: Area<n>) -> Area<n> {
 
 // Cuts an area at every multiple of `step` on each axis. The cells come row by row, with the first
 // axis changing fastest.
-pub fn cut<n>(area: Area<n>, step: [Int; n]) -> List<Area<n>> {
+internal fn cut<n>(area: Area<n>, step: [Int; n]) -> List<Area<n>> {
   proved require every length in step { length > 0 }
 
   claim every point: [Int; n] { times_held(result, point) == Int(area.holds(point)) }
@@ -39,6 +39,7 @@ pub fn cut<n>(area: Area<n>, step: [Int; n]) -> List<Area<n>> {
 
   if area.is_empty() { return [] }
   var cells: List<Area<n>> = [area]
+  proof held_by_one(cells)
   for axis in reverse 0..n {
     // After each axis, the cells still hold every point of the area once.
     invariant every point: [Int; n] { times_held(cells, point) == Int(area.holds(point)) }
@@ -140,4 +141,11 @@ pub spec fn is_cut_on<n>(cell: Area<n>, area: Area<n>, axis: Int, step: Int) -> 
 
 spec fn is_same_on<n>(cell: Area<n>, area: Area<n>, axis: Int) -> Bool {
   0 <= axis < n and cell.low[axis] == area.low[axis] and cell.high[axis] == area.high[axis]
+}
+
+// With hundreds of axes, the prover would go through them all before it saw this.
+proof fn held_by_one<n>(areas: [Area<n>]) {
+  require areas.size == 1
+
+  claim every point: [Int; n] { times_held(areas, point) == Int(areas[0].holds(point)) }
 }

@@ -164,14 +164,19 @@ fn borrowed_patch<T: Owned, n>(store: Store<T, n>, view: View<n>, cell: Area<n>)
   claim have_right_sources(result.pieces, store.grid)
 
   if nearest_coarser(store, cell, view.level) is some(tile) and has_gap(store, cell, view.level) {
-    return Patch { pieces: [piece_of(store.grid, tile, cell)] }
+    coarser = Patch { pieces: [piece_of(store.grid, tile, cell)] }
+    proof covered_by_one(coarser)
+    return coarser
   }
 
-  finer_patch(store, cell, view.level) else Patch { holes: [cell] }
+  if finer_patch(store, cell, view.level) is some(finer) { return finer }
+  blank = Patch { holes: [cell] }
+  proof covered_by_one(blank)
+  blank
 }
 
 // Whether the tiles that are finer than `level` leave any of a cell uncovered.
-pub fn has_gap<T: Owned, n>(store: Store<T, n>, cell: Area<n>, level: Int) -> Bool {
+internal fn has_gap<T: Owned, n>(store: Store<T, n>, cell: Area<n>, level: Int) -> Bool {
   require store.grid.has_level(level)
   proved require is_in_one_tile(store.grid, cell, level)
   decreases (store.grid.finest_level() - level, n + 1)
@@ -275,7 +280,11 @@ fn finer_patch<T: Owned, n>(store: Store<T, n>, cell: Area<n>, level: Int) -> Pa
   if patch.pieces.is_empty() { none } else { patch }
 }
 
-pub fn nearest_coarser<T: Owned, n>(store: Store<T, n>, cell: Area<n>, level: Int) -> Tile<n>? {
+internal fn nearest_coarser<T: Owned, n>(
+  store: Store<T, n>,
+  cell: Area<n>,
+  level: Int,
+) -> Tile<n>? {
   require store.grid.has_level(level)
   proved require is_in_one_tile(store.grid, cell, level)
 

@@ -9,7 +9,7 @@ import ./store { Store }
 import ./worth { fetch_place, is_useful_to, preview_place, stand_in }
 
 // Returns the useful tiles, most useful first. A Set keeps each where it's first added.
-pub fn useful_tiles<T: Owned, n>(
+internal fn useful_tiles<T: Owned, n>(
   store: Store<T, n>,
   absent: Set<Tile<n>>,
   views: [View<n>],

@@ -175,6 +175,21 @@ proof fn patch_ranks_right<T: Owned, n>(
   }
 }
 
+// With hundreds of axes, the prover would go through them all before it saw this.
+proof fn covered_by_one<n>(patch: Patch<n>) {
+  require patch.pieces.size + patch.holes.size == 1
+
+  claim every point: [Int; n] {
+    times_covered(patch.pieces, patch.holes, point) == Int(
+      if patch.holes.is_empty() {
+        patch.pieces[0].area.holds(point)
+      } else {
+        patch.holes[0].holds(point)
+      }
+    )
+  }
+}
+
 proof fn patch_stays_in_tile<n>(patch: Patch<n>, cell: Area<n>, grid: Grid<n>, level: Int) {
   require is_in_one_tile(grid, cell, level)
   require every piece in patch.pieces { piece.area.holds(piece.area.low) }
