@@ -1,7 +1,7 @@
 # Notes
 
 ## Open questions about the spec
-- **May a trim remove a tile that a registered view draws?** The ticket on trimming doesn't say, and none of its cases does it. For now it never does, so the store stays over a budget that's too small for the views. Otherwise each plan would fetch what the last trim removed, and loading would never end (rule 10). Such a tile is also passed over when newer spare ones can go in its place, since removing it would blur the screen or leave a hole. If the budget has to be a hard limit, rules 10 and 15 need to change.
+None.
 
 ## Rules that must always hold
 1. Every spot of the area that I ask for is in exactly one piece or hole, and nothing outside it is.
@@ -15,10 +15,10 @@
 9. No tile is started while it's stored, open, waiting or absent, or beyond my limit. No room is left unused while a useful tile could start.
 10. Every tile that I'm told to start would be drawn by a named view if it arrived at once. So while the views stay still and nothing fails, loading ends, even if I keep removing unneeded tiles, or trimming to any budget.
 11. Plans and reports never change a cover or the unneeded tiles, and removing unneeded tiles never changes a plan.
-12. A public call that could overflow or use a bad index fails a check, whether or not anyone has listed it.
+12. A public call that could overflow or use a bad index fails a check, whether or not anyone has listed it, so long as tests/guarded.stet imports its module, directly or not. The author of a new public module has to add that import.
 13. A trim never removes more tiles than it takes to reach my budget.
 14. Each tile that a trim removes comes back to me once, with the value that I last stored for it. Every other tile stays as it was.
-15. A trim only removes unneeded tiles, so it never changes a registered view or a plan.
+15. A trim only removes unneeded tiles, even if the store stays over my budget. So it never changes a registered view or a plan.
 16. No registered view makes a trim, or listing the unneeded tiles, cost much more than one pass through the store, in time or memory. An empty view costs next to nothing.
 17. A request that was open when I forgot reports never leaves its tile marked absent.
 

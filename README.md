@@ -71,7 +71,7 @@ For each tile of the wanted level that the area touches, the first of these that
 
 `fetch` has every missing tile of the wanted level, even one that you've already asked for. Those that would fill a hole come first, then the blurriest, and among equals those in the middle.
 
-A coarse tile is unneeded once better ones hide it. To keep an overview as a fallback, register a view of the whole picture at level 0.
+A coarse tile is unneeded once better ones hide it. To keep an overview as a fallback, register a view of the whole picture at level 0. While the overview's own tile is missing, that view draws finer tiles instead, so no trim frees those. To avoid that, keep the view registered only while its tile is stored or on its way, or store a blank tile if the server has none.
 
 ## Loading
 Call `plan` when a view moves, when a request is answered, and at `ask_again_at`. Name the registered views to load, most important first. Times are whole milliseconds on a clock of your own. An unknown name, or a negative limit or depth, fails with a `PlanError` and changes nothing.
@@ -89,7 +89,9 @@ Answer each request in one of three ways:
 - `report_failure` makes the tile wait 1,000 ms from the time that you give. Each further failure doubles its wait, up to 60,000 ms. `ask_again_at` is the earliest time at which a useful tile's wait will end, or none if none is waiting.
 - `report_absent` says that the server has no such tile, so it isn't started again.
 
-A report is ignored if the tile has no open request. Call `forget_reports` when the network is back or a recording has grown. Until then, each failed or absent tile takes a little memory.
+A report is ignored if the tile has no open request. But it names only a tile, which may have been started again, so drop any failure or absence that answers a canceled request.
+
+Call `forget_reports` when the network is back or a recording has grown. Until then, each failed or absent tile takes a little memory.
 
 Forgetting closes no request, but the server may already have answered those that are open. So if you report one of them absent, that only closes it, and the next plan may start the tile again. A failure counts as usual, and so does any request that's started after the last forgetting.
 
@@ -99,6 +101,8 @@ Call `trim` after each frame, with the number of tiles that you have room for. I
 **A trim never removes a tile that a registered view draws.** That would blur the view or leave a hole, and the next plan would fetch the tile again. So if your views draw more tiles than the budget, the store stays over it, as `size()` shows. To go lower, shrink or remove a view.
 
 Age goes by the order in which tiles were stored. Storing one again makes it the newest, and nothing else changes the order, not even being drawn. A trimmed tile is gone as if you had removed it, and requests, failures and absences stay as they were. The map doesn't remember the budget, so `put` never trims.
+
+Trimming values that are large fixed-size arrays doesn't give their memory back. With lists it does.
 
 ## Speed
 `cover` takes time and memory for each wanted tile that the area touches, and time for the stored finer tiles that it looks through where one is missing. Nothing limits that, so asking for a whole world at street level will run out of memory. Where there are finer tiles but no coarser one, it also goes through every part of the tiles that they lie in, and each absent part is a hole of its own. With a large `split` that can be millions, so store an overview first.
@@ -153,7 +157,7 @@ These are proved for every grid in one to four dimensions and in 1,000, with Int
 - Any tile that a plan starts is drawn by a named view if it's stored at once (proved.stet).
 - A plan is refused just for an unknown name or a negative limit or depth, and then nothing changes.
 - A report closes its tile's request, and records the wait or absence that "Loading" gives. It affects no other tile, and changes nothing if there's no request.
-- A request that was open when you forgot reports is closed by an absence, which isn't recorded. One that's started later counts as usual.
+- If a request was open when you forgot reports, reporting it absent closes it and records nothing. One that's started after the last forgetting counts as usual.
 - A stored tile has no request, failure or absence. `forget_reports` clears every failure and absence, and no request.
 - Plans and reports change no stored tile or view, which are all that `cover` and `unneeded` read.
 
@@ -175,7 +179,7 @@ These are proved for every grid in one to four dimensions and in 1,000, with Int
 - A trim is cheap within the budget, or when it takes one tile from many and the views are empty, or small with few finer tiles to look through (tests/work.tests).
 - No view costs `unneeded` or `trim` much more than a pass through the store. That's timed for 500 drawn views, and for a few beside a million tiles (test/costly_views.sh).
 - A program that imports the package can be released, as can the example above. That's tried with up to 1,000 dimensions, with stored types that have claims, and under `must terminate` (test/importers.sh, test/releases.sh).
-- `stet prove` fails when a new public call could overflow or use a bad index, even if nothing calls it (test/new_calls.sh). tests/guarded.stet sees to that, at a few numbers of dimensions. To have a call proved in all of one to four and 1,000, add it to `use_all` in proved.stet.
+- `stet prove` fails when a new public call could overflow or use a bad index, even if nothing calls it (test/new_calls.sh). tests/guarded.stet sees to that, at a few numbers of dimensions. It doesn't reach a new public module by itself, so that module's author has to import it in tests/guarded.stet. To have a call proved in all of one to four and 1,000, add it to `use_all` in proved.stet.
 
 The first three are tested while the package is compared with slow models (tests/model.tests, tests/plan_model.tests and tests/trim_model.tests), and the next two by examples alone. The models use one to three dimensions, and for covers and unneeded tiles, four. Those for covers and plans also use grids as deep and as far out as an Int allows.
 

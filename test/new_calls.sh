@@ -8,9 +8,15 @@ work=$(mktemp -d)
 trap 'rm -rf "$work"' EXIT
 cd "$work"
 
-# Takes a file, the kind of fault that should be reported, and the call to add.
+# Takes a file, the kind of fault that should be reported, and the call to add. A new file becomes a
+# public module, and is imported as README.md says.
 expect_refused() {
   cp -R "$package"/*.stet "$package/proofs" "$package/tests" .
+  if [ ! -e "$1" ]; then
+    echo 'pub module' > "$1"
+    echo "import ../${1%.stet}" >> tests/guarded.stet
+  fi
+
   printf '\n%s\n' "$3" >> "$1"
   if stet prove > printed 2>&1 || ! grep -q "rejects 1 unproved guard ($2 1), in .*slip" printed; then
     cat printed
@@ -21,3 +27,4 @@ expect_refused() {
 
 expect_refused tilemap.stet Index 'pub fn TileMap.slip(self, at: Int) -> Tile<n> { @tiles()[at] }'
 expect_refused grid.stet Overflow 'pub fn Grid.slip<n>(self, by: Int) -> Int { @finest_level() + by }'
+expect_refused sizes.stet Overflow 'pub fn slip<n>(low: [Int; n], by: Int) -> Int { low.size + by }'

@@ -7,4 +7,5 @@ pub module
 
 must only panic explicitly
 
+// Import any new public module here, or its calls won't be checked.
 import ../proved
