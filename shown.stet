@@ -149,7 +149,6 @@ fn tiles_in_view<T: Owned, n>(store: Store<T, n>, view: View<n>) -> List<Tile<n>
 
   var in_view = List<Tile<n>>()
   for tile, _ in store.values {
-    invariant every other in in_view { store.has(other) }
     invariant every other: Tile<n> {
       if is_shown(store, view, other) { _rest.has(other) or in_view.has(other) }
     }
