@@ -123,11 +123,12 @@ With a million tiles stored on 23 levels (or 4, for the last two rows), bench/ma
 | Finding a gap beside those, and falling back on a coarser tile | 5 ms, or more if the gap is further in |
 | Listing a million unneeded tiles | 7 ms |
 | Listing unneeded tiles when a wide view uses the million | 0.2 to 0.4 s |
+| The same when they're scattered, under a missing overview (bench/views.stet) | 0.9 s |
 | Listing four million tiles to fetch | 1.4 s, and 1 GB |
 | Planning for a 4K screen that's drawn from a coarser level or the next finer one, or is all holes | 19, 83 or 63 µs |
 | Planning for the first of those, with four million tiles absent | 21 µs |
 | Starting four million requests, or finding that they're all absent | 1.4 or 1.8 s |
-| Storing a tile and trimming one, with a 4K screen registered | 7 µs |
+| Storing a tile and trimming one, with a 4K screen registered | 5 µs |
 | Ten thousand trims within the budget | 0.03 ms in all |
 | Trimming a million tiles | 0.16 s |
 
