@@ -184,4 +184,4 @@ These are proved for every grid in one to four dimensions and in 1,000, with Int
 
 The first three are tested while the package is compared with slow models (tests/model.tests, tests/plan_model.tests and tests/trim_model.tests), and the next two by examples alone. The models use one to three dimensions, and for covers and unneeded tiles, four. Those for covers and plans also use grids as deep and as far out as an Int allows.
 
-Three things aren't proved, but are checked at run time: that a tile's part of a view always gets a piece or a hole, that a count of stored tiles fits in an Int, and that a search for finer tiles has enough stack. Only a bug could break the first two, and the search takes a few calls for each level. `stet add` also counts some guards as unproved, because it doesn't use the claims that prove them.
+Three things aren't proved, but are checked at run time: that a tile's part of a view always gets a piece or a hole, that the counts of stored tiles and of forgettings fit in an Int, and that a search for finer tiles has enough stack. Only a bug could break the first two, and the search takes a few calls for each level. `stet add` also counts some guards as unproved, because it doesn't use the claims that prove them.

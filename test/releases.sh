@@ -1,6 +1,6 @@
 #!/bin/sh
 # Releases small programs whose stored type or number of dimensions makes a release look closely at
-# the package. Each is alone in its release, since another call could bring in a claim that it needs.
+# the package. Each is released alone, since another call could bring in a claim that it needs.
 set -eu
 
 package=$PWD
