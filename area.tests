@@ -1,4 +1,4 @@
-fn line(low: Int, high: Int) -> Area<1> { Area { low: [low], high: [high] } }
+import ./tests/helpers { line }
 
 test "an area is empty if any axis has no length" {
   expect not Area { low: [0, 0], high: [1, 1] }.is_empty()

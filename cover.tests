@@ -1,6 +1,4 @@
-fn at(level: Int, position: Int) -> Tile<1> { Tile { level, position: [position] } }
-
-fn line(low: Int, high: Int) -> Area<1> { Area { low: [low], high: [high] } }
+import ./tests/helpers { at, line }
 
 fn store_of<n>(grid: Grid<n>, tiles: [Tile<n>]) -> Store<u8, n> {
   var store = Store<u8, n>(grid)

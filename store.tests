@@ -1,4 +1,4 @@
-fn at(level: Int, position: Int) -> Tile<1> { Tile { level, position: [position] } }
+import ./tests/helpers { at }
 
 test "a tile is known to every coarser one that it lies in" {
   var store = Store<u8, 1>(Grid([4], 3))

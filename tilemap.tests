@@ -1,4 +1,4 @@
-fn at(level: Int, position: Int) -> Tile<1> { Tile { level, position: [position] } }
+import ./tests/helpers { Texture, at, map_of, view_of }
 
 test "a tile is stored, replaced and removed" {
   var map = TileMap<Text, 1>(Grid([4], 3))
@@ -27,32 +27,21 @@ test "a view at a level that the grid lacks is refused" {
     }
 }
 
-fn view_of(low: Int, high: Int, level: Int) -> View<1> {
-  View { area: Area { low: [low], high: [high] }, level }
-}
-
-// Tiles span 32, 16, 8 and 4 samples at levels 0 to 3.
-fn map_of(tiles: [Tile<1>]) -> TileMap<Text, 1> {
-  var map = TileMap<Text, 1>(Grid([4], 3))
-  for tile in tiles { map.put(tile, "") }
-  map
-}
-
 test "a tile is needed while any view uses it" {
   var map = map_of([at(1, 0), at(1, 1), at(1, 2)])
   expect map.unneeded() == map.tiles()
-  map.set_view("left", view_of(0, 32, 1))
-  map.set_view("right", view_of(16, 20, 1))
+  map.set_view("left", view_of(0, 80, 1))
+  map.set_view("right", view_of(40, 50, 1))
   expect map.unneeded() == [at(1, 2)]
-  expect map.remove_view("left") == view_of(0, 32, 1) and map.remove_view("left") is none
+  expect map.remove_view("left") == view_of(0, 80, 1) and map.remove_view("left") is none
   expect map.unneeded() == [at(1, 0), at(1, 2)]
-  map.set_view("right", view_of(32, 40, 1))
+  map.set_view("right", view_of(80, 100, 1))
   expect map.unneeded() == [at(1, 0), at(1, 1)]
 }
 
 test "a stand-in is needed until something better arrives" {
   var map = map_of([at(0, 0), at(2, 0)])
-  map.set_view("main", view_of(0, 16, 1))
+  map.set_view("main", view_of(0, 40, 1))
   expect map.unneeded() == [at(2, 0)]
   map.put(at(2, 1), "")
   expect map.unneeded() == [at(0, 0)]
@@ -62,12 +51,10 @@ test "a stand-in is needed until something better arrives" {
 
 test "a view that's refused leaves the old one registered" {
   var map = map_of([])
-  map.set_view("main", view_of(0, 16, 1))
-  expect map.set_view("main", view_of(0, 16, 4)) fails NoSuchLevel { .. }
-  expect map.view("main") == view_of(0, 16, 1) and map.view("other") is none
+  map.set_view("main", view_of(0, 40, 1))
+  expect map.set_view("main", view_of(0, 40, 4)) fails NoSuchLevel { .. }
+  expect map.view("main") == view_of(0, 40, 1) and map.view("other") is none
 }
-
-unique type Texture { id: Int }
 
 test "a value that can't be copied is handed back when it's replaced or removed" {
   var map = TileMap<Texture, 1>(Grid([4], 3))

@@ -4,7 +4,7 @@
 import random
 import tasks
 import tilemap { Area, Cover, Grid, Tile, TileMap, View }
-import ./work { small_budget }
+import ./helpers { small_budget }
 
 pub data World<n> {
   tile_size: [Int; n],

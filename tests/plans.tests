@@ -2,19 +2,12 @@
 
 import tasks
 import tilemap { Area, Grid, Plan, Tile, TileMap, View }
-import ./work { small_budget }
+import ./helpers { at, map_of, small_budget, view_of }
 
-fn at(level: Int, position: Int) -> Tile<1> { Tile { level, position: [position] } }
-
-fn view_of(low: Int, high: Int, level: Int) -> View<1> {
-  View { area: Area { low: [low], high: [high] }, level }
-}
-
-// Tiles span 80, 40, 20 and 10 samples at levels 0 to 3. The usual view lacks 3/1, 3/2 and 3/0.
-fn map_of(main: View<1> = view_of(2, 30, 3), stored: [Tile<1>] = []) -> TileMap<Int, 1> {
-  var map = TileMap<Int, 1>(Grid([10], finest_level: 3))
+// Returns a map with a view named "main". The usual one lacks 3/1, 3/2 and 3/0.
+fn map_viewing(main: View<1> = view_of(2, 30, 3), stored: [Tile<1>] = []) -> TileMap<Text, 1> {
+  var map = map_of(stored)
   map.set_view("main", main)
-  for tile in stored { map.put(tile, 0) }
   map
 }
 
@@ -28,17 +21,17 @@ fn in_order(tiles: [Tile<1>]) -> List<Tile<1>> {
 }
 
 test "a tile is started once, when there's room for it" {
-  var map = map_of()
+  var map = map_viewing()
   expect map.plan(["main"], limit: 0, preview_depth: 0, now: 0) == starts([])
   expect map.plan(["main"], limit: 2, preview_depth: 0, now: 0) == starts([at(3, 1), at(3, 2)])
   expect map.plan(["main"], limit: 2, preview_depth: 0, now: 0) == starts([])
-  map.put(at(3, 2), 0)
+  map.put(at(3, 2), "")
   expect map.open_requests() == [at(3, 1)]
   expect map.plan(["main"], limit: Int.max_value(), preview_depth: 0, now: 0) == starts([at(3, 0)])
 }
 
 test "moving a view cancels the requests that it has left behind" {
-  var map = map_of()
+  var map = map_viewing()
   expect map.plan(["main"], limit: 3, preview_depth: 0, now: 0)
     == starts([at(3, 1), at(3, 2), at(3, 0)])
   map.set_view("main", view_of(22, 50, 3))
@@ -47,7 +40,7 @@ test "moving a view cancels the requests that it has left behind" {
 
   // A canceled request's report is ignored, and its tile can still be stored.
   map.report_absent(at(3, 0))
-  map.put(at(3, 1), 0)
+  map.put(at(3, 1), "")
   map.set_view("main", view_of(2, 30, 3))
   back = map.plan(["main"], limit: 3, preview_depth: 0, now: 0)
   expect in_order(back.cancel) == [at(3, 3), at(3, 4)] and back.start == [at(3, 0)]
@@ -55,14 +48,14 @@ test "moving a view cancels the requests that it has left behind" {
 }
 
 test "a view that's named twice is loaded once" {
-  var map = map_of()
+  var map = map_viewing()
   names: List<Text> = ["main", "main"]
   expect map.plan(names, limit: 9, preview_depth: 0, now: 0)
     == starts([at(3, 1), at(3, 2), at(3, 0)])
 }
 
 test "a plan that's refused says why, and changes nothing" {
-  var map = map_of()
+  var map = map_viewing()
   _ = map.plan(["main"], limit: 1, preview_depth: 0, now: 0)
   map.set_view("main", view_of(50, 60, 3))
   expect map.plan(
@@ -77,16 +70,16 @@ test "a plan that's refused says why, and changes nothing" {
 }
 
 test "a preview is loaded first, and isn't loaded again once it's been removed" {
-  var map = map_of()
+  var map = map_viewing()
   expect map.plan(["main"], limit: 2, preview_depth: 2, now: 0) == starts([at(1, 0), at(3, 1)])
   expect map.plan(["main"], limit: 2, preview_depth: 2, now: 0) == starts([])
-  map.put(at(1, 0), 0)
+  map.put(at(1, 0), "")
   expect map.plan(["main"], limit: 2, preview_depth: 2, now: 0) == starts([at(3, 2)])
-  map.put(at(3, 1), 0)
-  map.put(at(3, 2), 0)
+  map.put(at(3, 1), "")
+  map.put(at(3, 2), "")
   expect map.plan(["main"], limit: 2, preview_depth: 2, now: 0) == starts([at(3, 0)])
   expect map.cover(view_of(2, 30, 3)).fetch == [at(3, 0)]
-  map.put(at(3, 0), 0)
+  map.put(at(3, 0), "")
   expect map.unneeded() == [at(1, 0)]
   map.remove(at(1, 0))
   expect map.plan(["main"], limit: 2, preview_depth: 2, now: 0) == starts([])
@@ -94,7 +87,7 @@ test "a preview is loaded first, and isn't loaded again once it's been removed" 
 }
 
 test "a preview is never coarser than level 0, and a view there has none" {
-  var map = map_of(view_of(0, 10, 3))
+  var map = map_viewing(view_of(0, 10, 3))
   map.set_view("overview", view_of(80, 90, 0))
   depth = each(3, 4, Int.max_value())
   expect map.plan(["overview", "main"], limit: 9, preview_depth: depth, now: 0)
@@ -102,7 +95,7 @@ test "a preview is never coarser than level 0, and a view there has none" {
 }
 
 test "views are loaded as they're named, and the others cost nothing" {
-  var map = map_of()
+  var map = map_viewing()
   map.set_view("side", view_of(25, 50, 3))
   map.set_view("keep", view_of(0, 1_000_000_000_000_000, 3))
   both = [at(1, 0), at(1, 1), at(3, 3), at(3, 4), at(3, 2), at(3, 1), at(3, 0)]
@@ -130,13 +123,13 @@ test "views are loaded as they're named, and the others cost nothing" {
   expect in_order(nothing.cancel) == open and nothing.start.is_empty()
 }
 
-fn plan_one(edit map: TileMap<Int, 1>, now: Int) -> Plan<1> {
+fn plan_one(edit map: TileMap<Text, 1>, now: Int) -> Plan<1> {
   map.plan(["main"], limit: 1, preview_depth: 0, now)
 }
 
 // Returns a map whose one tile to fetch, 3/0, has failed once.
-fn failed_map(time: Int) -> TileMap<Int, 1> {
-  var map = map_of(view_of(0, 10, 3))
+fn failed_map(time: Int) -> TileMap<Text, 1> {
+  var map = map_viewing(view_of(0, 10, 3))
   expect plan_one(edit map, now: 0) == starts([at(3, 0)])
   map.report_failure(at(3, 0), at: time)
   map
@@ -178,7 +171,7 @@ test "a tile's failures outlast a cancel, but not its arrival or being forgotten
   map.report_failure(at(3, 0), at: 1000)
   expect plan_one(edit map, now: 1000) == waits_until(3000)
 
-  map.put(at(3, 0), 0)
+  map.put(at(3, 0), "")
   map.remove(at(3, 0))
   expect plan_one(edit map, now: 1000) == starts([at(3, 0)])
   map.report_failure(at(3, 0), at: 1000)
@@ -192,7 +185,7 @@ test "a tile's failures outlast a cancel, but not its arrival or being forgotten
 }
 
 test "the time to ask again is the earliest of all useful tiles, even with no room" {
-  var map = map_of()
+  var map = map_viewing()
   _ = map.plan(["main"], limit: 3, preview_depth: 0, now: 0)
   map.report_failure(at(3, 2), at: 70)
   map.report_failure(at(3, 0), at: 50)
@@ -211,18 +204,18 @@ test "waits are exact at both ends of time" {
   expect plan_one(edit too_late, now: last) == starts([])
 }
 
-fn plan_four(edit map: TileMap<Int, 1>) -> Plan<1> {
+fn plan_four(edit map: TileMap<Text, 1>) -> Plan<1> {
   map.plan(["main"], limit: 4, preview_depth: 2, now: 0)
 }
 
 test "an absent tile gives its place to a coarser one, until absences are forgotten" {
-  var map = map_of(view_of(0, 10, 3), stored: [at(0, 0)])
+  var map = map_viewing(view_of(0, 10, 3), stored: [at(0, 0)])
   expect plan_four(edit map) == starts([at(3, 0)])
   map.report_absent(at(3, 0))
   expect plan_four(edit map) == starts([at(2, 0)])
   map.report_absent(at(2, 0))
   expect plan_four(edit map) == starts([at(1, 0)])
-  map.put(at(1, 0), 0)
+  map.put(at(1, 0), "")
   expect plan_four(edit map) == starts([])
   cover = map.cover(view_of(0, 10, 3))
   expect cover.pieces.map(piece => piece.tile) == [at(1, 0)] and cover.fetch == [at(3, 0)]
@@ -232,7 +225,7 @@ test "an absent tile gives its place to a coarser one, until absences are forgot
 }
 
 test "an absence isn't recorded if its request was open when reports were forgotten" {
-  var map = map_of(view_of(0, 10, 3))
+  var map = map_viewing(view_of(0, 10, 3))
   expect plan_one(edit map, now: 0) == starts([at(3, 0)])
   map.forget_reports()
   expect plan_one(edit map, now: 0) == starts([])
@@ -244,7 +237,7 @@ test "an absence isn't recorded if its request was open when reports were forgot
 }
 
 test "forgetting doesn't affect a later request, or a later failure" {
-  var map = map_of()
+  var map = map_viewing()
   expect map.plan(["main"], limit: 2, preview_depth: 0, now: 0) == starts([at(3, 1), at(3, 2)])
   map.forget_reports()
   expect map.plan(["main"], limit: 3, preview_depth: 0, now: 0) == starts([at(3, 0)])
@@ -256,7 +249,7 @@ test "forgetting doesn't affect a later request, or a later failure" {
 }
 
 test "a request that's canceled and started again after forgetting counts as usual" {
-  var map = map_of(view_of(0, 10, 3))
+  var map = map_viewing(view_of(0, 10, 3))
   expect plan_one(edit map, now: 0) == starts([at(3, 0)])
   map.forget_reports()
   expect map.plan([], limit: 1, preview_depth: 0, now: 0) == Plan { cancel: [at(3, 0)] }
@@ -266,7 +259,7 @@ test "a request that's canceled and started again after forgetting counts as usu
 }
 
 test "nothing is loaded for an absent tile while a complete finer set is shown" {
-  var map = map_of(view_of(0, 20, 2), stored: [at(3, 0), at(3, 1)])
+  var map = map_viewing(view_of(0, 20, 2), stored: [at(3, 0), at(3, 1)])
   expect plan_four(edit map) == starts([at(2, 0)])
   map.report_absent(at(2, 0))
   expect plan_four(edit map) == starts([])
@@ -275,12 +268,12 @@ test "nothing is loaded for an absent tile while a complete finer set is shown" 
 }
 
 test "nothing is loaded where every level is absent, until a tile has been stored" {
-  var map = map_of(view_of(0, 10, 1))
+  var map = map_viewing(view_of(0, 10, 1))
   expect plan_four(edit map) == starts([at(0, 0), at(1, 0)])
   map.report_absent(at(0, 0))
   map.report_absent(at(1, 0))
   expect plan_four(edit map) == starts([])
-  map.put(at(1, 0), 0)
+  map.put(at(1, 0), "")
   map.remove(at(1, 0))
   expect plan_four(edit map) == starts([at(1, 0)])
 }

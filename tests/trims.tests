@@ -1,20 +1,7 @@
 // Examples of trimming to a budget, made as a user would.
 
-import tilemap { Area, Grid, NegativeBudget, Plan, Tile, TileMap, View }
-
-fn at(level: Int, position: Int) -> Tile<1> { Tile { level, position: [position] } }
-
-fn view_of(low: Int, high: Int, level: Int) -> View<1> {
-  View { area: Area { low: [low], high: [high] }, level }
-}
-
-// Stores the tiles in order, as "a", "b" and so on. They span 80, 40, 20 and 10 samples at levels 0
-// to 3.
-fn map_of(tiles: [Tile<1>]) -> TileMap<Text, 1> {
-  var map = TileMap<Text, 1>(Grid([10], finest_level: 3))
-  for i, tile in tiles { map.put(tile, "abcdefgh"[i..i + 1]) }
-  map
-}
+import tilemap { Area, Grid, NegativeBudget, Plan, Tile, TileMap }
+import ./helpers { Texture, at, map_of, view_of }
 
 fn trimmed_tiles(edit map: TileMap<Text, 1>, budget: Int) -> List<Tile<1>> {
   map.trim(budget).map(((tile, _)) => tile)
@@ -110,8 +97,6 @@ test "loading ends under a budget that's too small for the view" {
   expect map.plan(["main"], limit: 1, preview_depth: 2, now: 0) == Plan {}
   expect map.size() == 3 and not map.has(at(1, 0))
 }
-
-unique type Texture { id: Int }
 
 fn free(take texture: Texture) -> Int { texture.id }
 

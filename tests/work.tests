@@ -3,9 +3,7 @@
 import random
 import tasks
 import tilemap { Area, Grid, Tile, TileMap, View }
-
-// This is far more than such a call needs, and far less than one that lists absent tiles.
-pub const small_budget = tasks.Limits { cpu: :total(2s), memory: 16 << 20 }
+import ./helpers { at, small_budget, view_of }
 
 test "falling back on a coarser tile is cheap, however many parts a tile has" {
   var map = TileMap<Int, 2>(Grid([256, 256], finest_level: 2, split: [4096, 4096]))
@@ -30,7 +28,7 @@ test "listing unneeded tiles is cheap, however wide a view is" {
 
 test "a plan is cheap, however many tiles are absent or have failed" {
   var map = TileMap<Int, 1>(Grid([1], finest_level: 1))
-  map.set_view("main", View { area: Area { low: [0], high: [60_000] }, level: 1 })
+  map.set_view("main", view_of(0, 60_000, 1))
   for i, tile in map.plan(["main"], limit: 60_000, preview_depth: 0, now: 0).start {
     if i % 2 == 0 { map.report_absent(tile) } else { map.report_failure(tile, at: 0) }
   }
@@ -39,7 +37,7 @@ test "a plan is cheap, however many tiles are absent or have failed" {
   started = tasks.isolated(limits: small_budget, () => {
     var panned = copy map, count = 0
     for pan in 60_000..70_000 {
-      panned.set_view("main", View { area: Area { low: [pan], high: [pan + 1] }, level: 1 })
+      panned.set_view("main", view_of(pan, pan + 1, 1))
       count += panned.plan(["main"], limit: 1, preview_depth: 0, now: 0).start.size
     }
 
@@ -51,13 +49,13 @@ test "a plan is cheap, however many tiles are absent or have failed" {
 
 fn line_of(size: Int) -> TileMap<Int, 1> {
   var map = TileMap<Int, 1>(Grid([1], finest_level: 1))
-  for position in 0..size { map.put(Tile { level: 1, position: [position] }, 0) }
+  for position in 0..size { map.put(at(1, position), 0) }
   map
 }
 
 test "a trim within the budget is cheap, however many tiles the views draw" {
   var map = line_of(60_000)
-  map.set_view("wide", View { area: Area { low: [0], high: [60_000] }, level: 1 })
+  map.set_view("wide", view_of(0, 60_000, 1))
   removed = tasks.isolated(limits: small_budget, () => {
     var trimmed = copy map, count = 0
     for _ in 0..10_000 { count += trimmed.trim(60_000).size }
@@ -67,18 +65,21 @@ test "a trim within the budget is cheap, however many tiles the views draw" {
   expect removed == 0
 }
 
-test "trimming a tile is cheap, however many are stored" {
-  var map = line_of(60_000)
-  map.set_view("main", View { area: Area { low: [0], high: [2] }, level: 1 })
-
-  // Going through the store in each of these would take 550 million steps.
+// Going through the store in each of these trims would take 350 million steps or more.
+fn check_trims_are_cheap<n>(map: TileMap<Int, n>) {
   left = tasks.isolated(limits: small_budget, () => {
     var trimmed = copy map
     for _ in 0..10_000 { trimmed.trim(trimmed.size() - 1) }
     trimmed.size()
   })
 
-  expect left == 50_000
+  expect left == map.size() - 10_000
+}
+
+test "trimming a tile is cheap, however many are stored" {
+  var map = line_of(60_000)
+  map.set_view("main", view_of(0, 2, 1))
+  check_trims_are_cheap(map)
 }
 
 test "an overview that hasn't arrived is cheap, however scattered the finer tiles are" {
@@ -101,17 +102,6 @@ fn block_of(split: [Int; 3]) -> TileMap<Int, 3> {
   }
 
   map
-}
-
-// Going through the store in each of these trims would take 350 million steps.
-fn check_trims_are_cheap(map: TileMap<Int, 3>) {
-  left = tasks.isolated(limits: small_budget, () => {
-    var trimmed = copy map
-    for _ in 0..10_000 { trimmed.trim(trimmed.size() - 1) }
-    trimmed.size()
-  })
-
-  expect left == map.size() - 10_000
 }
 
 test "empty views of any shape cost a trim next to nothing" {
