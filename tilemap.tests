@@ -27,6 +27,21 @@ test "a view at a level that the grid lacks is refused" {
     }
 }
 
+test "a plane that divides along one axis is covered left of the origin" {
+  var map = TileMap<Text, 2>(Grid([10, 4], finest_level: 1, split: [10, 1]))
+  (coarse, fine) = (Tile { level: 0, position: [-1, 0] }, Tile { level: 1, position: [-1, 0] })
+  map.put(coarse, "")
+  map.put(fine, "")
+  cover = map.cover(View { area: Area { low: [-25, 1], high: [0, 3] }, level: 1 })
+  expect cover.holes.is_empty()
+  expect cover.fetch == [Tile { level: 1, position: [-2, 0] }, Tile { level: 1, position: [-3, 0] }]
+  expect cover.pieces.map(piece => (piece.tile, piece.source, piece.area)) == [
+    (coarse, Source { low: [7.5, 1.0], high: [8.0, 3.0] }, Area { low: [-25, 1], high: [-20, 3] }),
+    (coarse, Source { low: [8.0, 1.0], high: [9.0, 3.0] }, Area { low: [-20, 1], high: [-10, 3] }),
+    (fine, Source { low: [0.0, 1.0], high: [10.0, 3.0] }, Area { low: [-10, 1], high: [0, 3] }),
+  ]
+}
+
 test "a tile is needed while any view uses it" {
   var map = map_of([at(1, 0), at(1, 1), at(1, 2)])
   expect map.unneeded() == map.tiles()

@@ -135,6 +135,16 @@ fn failed_map(time: Int) -> TileMap<Text, 1> {
   map
 }
 
+test "a request outlasts its view, until a plan cancels it" {
+  var map = map_viewing(view_of(0, 10, 3))
+  expect plan_one(edit map, now: 0) == starts([at(3, 0)])
+  map.remove_view("main")
+  expect plan_one(edit map, now: 0) fails :no_such_view("main")
+  expect map.open_requests() == [at(3, 0)]
+  map.set_view("main", view_of(30, 20, 3))
+  expect plan_one(edit map, now: 0) == Plan { cancel: [at(3, 0)] }
+}
+
 test "a tile waits twice as long after each failure, until failures are forgotten" {
   var map = failed_map(100)
   expect plan_one(edit map, now: 1099) == waits_until(1100)
@@ -256,6 +266,32 @@ test "a request that's canceled and started again after forgetting counts as usu
   expect plan_one(edit map, now: 0) == starts([at(3, 0)])
   map.report_absent(at(3, 0))
   expect plan_one(edit map, now: 0) == starts([at(2, 0)])
+}
+
+fn plan_two(edit map: TileMap<Text, 1>) -> Plan<1> {
+  map.plan(["main"], limit: 2, preview_depth: 2, now: 0)
+}
+
+test "after forgetting twice, a tile and its preview each have to be reported absent again" {
+  var map = map_viewing(view_of(0, 10, 3))
+  both = [at(1, 0), at(3, 0)]
+  expect plan_two(edit map) == starts(both)
+  map.forget_reports()
+  map.forget_reports()
+  for tile in both { map.report_absent(tile) }
+  expect plan_two(edit map) == starts(both)
+  for tile in both { map.report_absent(tile) }
+  expect plan_two(edit map) == starts([at(0, 0), at(2, 0)])
+}
+
+test "the tile that takes an absent one's place has a wait of its own" {
+  var map = failed_map(0)
+  expect plan_one(edit map, now: 1000) == starts([at(3, 0)])
+  map.report_absent(at(3, 0))
+  expect plan_one(edit map, now: 1000) == starts([at(2, 0)])
+  map.report_failure(at(2, 0), at: 1000)
+  expect plan_one(edit map, now: 500) == waits_until(2000)
+  expect plan_one(edit map, now: 2000) == starts([at(2, 0)])
 }
 
 test "nothing is loaded for an absent tile while a complete finer set is shown" {

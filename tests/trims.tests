@@ -85,6 +85,28 @@ test "every view keeps the coarser and finer tiles that it draws, whatever the b
   expect map.size() == 3 and map.trim(0) == []
 }
 
+test "an overview keeps the finer tiles under it until it arrives" {
+  var map = map_of([at(3, 0), at(3, 5), at(3, 9)])
+  map.set_view("overview", view_of(0, 80, 0))
+  expect trimmed_tiles(edit map, 0) == [at(3, 9)]
+  map.put(at(0, 0), "")
+  expect trimmed_tiles(edit map, 0) == [at(3, 0), at(3, 5)]
+  expect map.tiles() == [at(0, 0)]
+}
+
+fn finest_tiles(first: Int, last: Int) -> List<Tile<1>> {
+  List.filled_by(last - first + 1, i => at(3, first + i))
+}
+
+test "a small view and a wide one each keep their finer tiles in a large store" {
+  var map = map_of([])
+  for tile in finest_tiles(0, 999) { map.put(tile, "") }
+  map.set_view("main", view_of(0, 20, 2))
+  map.set_view("region", view_of(4000, 8000, 1))
+  expect trimmed_tiles(edit map, 0) == finest_tiles(2, 399) + finest_tiles(800, 999)
+  expect map.size() == 402
+}
+
 test "loading ends under a budget that's too small for the view" {
   var map = map_of([])
   map.set_view("main", view_of(2, 30, 3))
