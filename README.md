@@ -175,13 +175,13 @@ These are proved for every grid in one to four dimensions and in 1,000, with Int
 - An area isn't cut into more pieces and holes than the tiles call for. The proofs would allow a piece for each sample.
 - Each refusal has the right words, a plan fails with the right `PlanError`, and a map's `NoSuchLevel` has the right numbers.
 - The built package copes with a million tiles (test/million_tiles.sh). The times under "Speed" aren't checked.
-- However large the `split`, a few stored tiles take little time and memory in `unneeded`, or in `cover` with an overview (tests/model.tests).
+- However large the `split`, a few stored tiles take little time and memory in `unneeded`, or in `cover` with an overview (tests/sparse_model.tests).
 - A plan is cheap beside a very wide view, or many failed and absent tiles (tests/plans.tests, tests/work.tests).
 - A trim is cheap within the budget, or when it takes one tile from many and the views are empty, or small with few finer tiles to look through (tests/work.tests).
 - No view costs `unneeded` or `trim` much more than a pass through the store. That's timed for 500 drawn views, and for a few beside a million tiles (test/costly_views.sh).
 - A program that imports the package can be released, as can the example above. That's tried with up to 1,000 dimensions, with stored types that have claims, and under `must terminate` (test/importers.sh, test/releases.sh).
 - `stet prove` fails when a new public call could overflow or use a bad index, even if nothing calls it (test/new_calls.sh). tests/guarded.stet sees to that, at a few numbers of dimensions. It doesn't reach a new public module by itself, so that module's author has to import it in tests/guarded.stet. To have a call proved in all of one to four and 1,000, add it to `use_all` in proved.stet.
 
-The first three are tested while the package is compared with slow models (tests/model.tests, tests/plan_model.tests and tests/trim_model.tests), and the next two by examples alone. The models use one to three dimensions, and for covers and unneeded tiles, four. Those for covers and plans also use grids as deep and as far out as an Int allows.
+The first three are tested while the package is compared with slow models (tests/cover_model.tests, tests/plan_model.tests and tests/trim_model.tests), and the next two by examples alone. The models use one to three dimensions, and for covers and unneeded tiles, four. Those for covers and plans also use grids as deep and as far out as an Int allows.
 
 Three things aren't proved, but are checked at run time: that a tile's part of a view always gets a piece or a hole, that the counts of stored tiles and of forgettings fit in an Int, and that a search for finer tiles has enough stack. Only a bug could break the first two, and the search takes a few calls for each level. `stet add` also counts some guards as unproved, because it doesn't use the claims that prove them.

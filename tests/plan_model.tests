@@ -3,7 +3,8 @@
 
 import random
 import tilemap { Plan, Tile, TileMap, View }
-import ./model { World, check_cover, near, points, random_view, random_world }
+import ./generators { near, random_view, random_world }
+import ./model { World, check_cover, points }
 
 data Loader<n> {
   world: World<n>,

@@ -2,7 +2,8 @@
 
 import random
 import tilemap { Tile, TileMap, View }
-import ./model { World, check_cover, near, random_view }
+import ./generators { near, random_view }
+import ./model { World, check_cover }
 
 // The world's tiles are kept in order of age, oldest first.
 fn forget<n>(edit world: World<n>, tile: Tile<n>) {
