@@ -179,7 +179,7 @@ These are proved for every grid in one to four dimensions and in 1,000, with Int
 - A plan is cheap beside a very wide view, or many failed and absent tiles (tests/plans.tests, tests/work.tests).
 - A trim is cheap within the budget, or when it takes one tile from many and the views are empty, or small with few finer tiles to look through (tests/work.tests).
 - No view costs `unneeded` or `trim` much more than a pass through the store. That's timed for 500 drawn views, and for a few beside a million tiles (test/costly_views.sh).
-- A program that imports the package can be released, as can the example above. That's tried with up to 1,000 dimensions, with stored types that have claims, and under `must terminate` (test/importers.sh, test/releases.sh).
+- A program that imports the package can be released, as can the example above. That's tried with up to 1,000 dimensions, with stored types that have claims, and under `must terminate` (test/release_*.sh).
 - `stet prove` fails when a new public call could overflow or use a bad index, even if nothing calls it (test/new_calls.sh). tests/guarded.stet sees to that, at a few numbers of dimensions. It doesn't reach a new public module by itself, so that module's author has to import it in tests/guarded.stet. To have a call proved in all of one to four and 1,000, add it to `use_all` in proved.stet.
 
 The first three are tested while the package is compared with slow models (tests/cover_model.tests, tests/plan_model.tests and tests/trim_model.tests), and the next two by examples alone. The models use one to three dimensions, and for covers and unneeded tiles, four. Those for covers and plans also use grids as deep and as far out as an Int allows.

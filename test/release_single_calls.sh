@@ -1,14 +1,7 @@
 #!/bin/sh
 # Releases small programs whose stored type or number of dimensions makes a release look closely at
 # the package. Each is released alone, since another call could bring in a claim that it needs.
-set -eu
-
-package=$PWD
-work=$(mktemp -d)
-trap 'rm -rf "$work"' EXIT
-cd "$work"
-stet new . tool empty
-stet add "$package" local/tilemap
+. test/support/importer.sh
 
 for claim in '@pixels.size == @width' '@width >= 1'; do
   cat > src/main.stet <<END
@@ -25,9 +18,7 @@ fn main() {
   Console.print("{map.trim(0).size}")
 }
 END
-  stet release
-  out/main > printed
-  echo 1 | diff - printed
+  echo 1 | expect_release_prints
 done
 
 for dimensions in 17 33; do
@@ -44,7 +35,5 @@ fn main() {
   }
 }
 END
-  stet release
-  out/main > printed
-  printf '0 true\n1 true\n' | diff - printed
+  printf '0 true\n1 true\n' | expect_release_prints
 done
