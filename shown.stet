@@ -4,9 +4,9 @@ part proofs/shown
 
 import ./area { Area, times_held }
 import ./best { best_tile, coarser_tile, finer_tile, has_complete_set, is_shown }
-import ./cover {
-  View, has_gap, is_in_one_tile, lacks_some_finer, nearest_coarser, nothing_is_finer,
-  share_coarser_tile,
+import ./cover { View }
+import ./covering {
+  has_gap, is_in_one_tile, lacks_some_finer, nearest_coarser, nothing_is_finer, share_coarser_tile,
 }
 import ./grid { Grid, Tile, share_coarser_tiles }
 import ./store { Store }

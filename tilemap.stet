@@ -5,7 +5,8 @@ pub module
 
 import ./area
 import ./best { is_shown }
-import ./cover {
+import ./cover
+import ./covering {
   cover_view, have_right_sources, lists_missing, shows_best, stay_in_tiles, times_covered,
 }
 import ./grid

@@ -3,7 +3,8 @@
 part proofs/useful
 
 import ./best { best_tile }
-import ./cover { View, cover_view, has_gap, is_missing, nearest_coarser }
+import ./cover { View }
+import ./covering { cover_view, has_gap, is_missing, nearest_coarser }
 import ./grid { Grid, Tile, tiles_nest_once }
 import ./store { Store }
 import ./worth { fetch_place, is_useful_to, preview_place, stand_in }

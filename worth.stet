@@ -1,7 +1,8 @@
 // The rule for which tiles are worth loading. It's only for claims, and is never compiled.
 
 import ./best { best_tile, has_complete_set }
-import ./cover { View, is_missing }
+import ./cover { View }
+import ./covering { is_missing }
 import ./grid { Grid, Tile }
 import ./store { Store }
 

@@ -1,4 +1,4 @@
-part of cover
+part of covering
 
 spec fn shows_finer<T: Owned, n>(
   pieces: [Piece<n>],

@@ -1,0 +1,408 @@
+// Chooses the tiles that show an area.
+
+part proofs/covering
+
+import ./area { Area, is_cut_from, next_multiple, times_held }
+import ./best { best_tile, coarser_tile, finer_tile }
+import ./cover { Cover, Piece, Source, View }
+import ./grid { Grid, Tile, cut_gives_cells, lies_between_edges, share_coarser_tiles, tiles_nest }
+import ./store { Store }
+import ./urgency { is_blurrier, is_most_urgent_first, may_precede, off_center, sharpness_at }
+
+// The pieces and holes that make up one cell, which is a part of a view that lies in one tile.
+data Patch<n> { pieces: List<Piece<n>> = [], holes: List<Area<n>> = [] }
+
+data Missing<n> { tile: Tile<n>, cell: Area<n>, sharpness: Int }
+
+pub fn cover_view<T: Owned, n>(store: Store<T, n>, view: View<n>) -> Cover<n> {
+  require store.grid.has_level(view.level)
+
+  claim every point: [Int; n] {
+    times_covered(result.pieces, result.holes, point) == Int(view.area.holds(point))
+  }
+
+  claim shows_best(result.pieces, result.holes, store, view)
+  claim have_right_sources(result.pieces, store.grid)
+  claim stay_in_tiles(result.pieces, result.holes, store.grid, view.level)
+  claim lists_missing(result.fetch, store, view)
+  claim result.fetch.all_distinct(tile => tile)
+  claim is_most_urgent_first(result.fetch, store, view)
+
+  var cover = Cover<n> {}, missing = List<Missing<n>>()
+  cells = store.grid.cells(view.area, view.level)
+  for done, cell in cells {
+    invariant every point: [Int; n] {
+      times_covered(cover.pieces, cover.holes, point) == times_held(cells[..done], point)
+    }
+
+    // Each cell is settled by itself, so what's been found so far already keeps the rules.
+    invariant shows_best(cover.pieces, cover.holes, store, view)
+      and have_right_sources(cover.pieces, store.grid)
+      and stay_in_tiles(cover.pieces, cover.holes, store.grid, view.level)
+      and every gap in missing { is_missing(store, view, gap.tile) }
+
+    invariant every gap in missing { is_ranked_right(gap, store, view) }
+    invariant missing.all_distinct(gap => gap.tile)
+    invariant every gap in missing {
+      any earlier in cells[..done] { gap.tile == store.grid.tile_over(view.level, earlier.low) }
+    }
+
+    invariant every earlier in cells[..done] {
+      store.has(store.grid.tile_over(view.level, earlier.low))
+        or any gap in missing { gap.tile == store.grid.tile_over(view.level, earlier.low) }
+    }
+
+    wanted = store.grid.tile_at(view.level, cell.low)
+    if store.has(wanted) {
+      cover.pieces.push(piece_of(store.grid, wanted, cell))
+    } else {
+      patch = borrowed_patch(store, view, cell)
+      proof patch_stays_in_tile(patch, cell, store.grid, view.level)
+      cover.pieces.extend(patch.pieces)
+      cover.holes.extend(patch.holes)
+      gap = Missing { tile: wanted, sharpness: patch.sharpness(view.level), cell }
+      proof patch_ranks_right(gap, patch, store, view)
+      missing.push(gap)
+    }
+  }
+
+  prove every first in missing {
+    every second in missing {
+      if is_in_order(first, second, view.area) { may_precede(store, view, first.tile, second.tile) }
+    }
+  } by {
+    ranks_give_order(first, second, store, view)
+  }
+
+  cover.fetch = most_useful_first(missing, view.area)
+
+  prove every point: [Int; n] {
+    if view.area.holds(point) {
+      store.has(store.grid.tile_over(view.level, point))
+        or cover.fetch.has(store.grid.tile_over(view.level, point))
+    }
+  } by {
+    prove any cell in cells { cell.holds(point) }
+  }
+
+  cover
+}
+
+fn most_useful_first<n>(take missing: List<Missing<n>>, area: Area<n>) -> List<Tile<n>> {
+  claim every gap in old missing { result.has(gap.tile) }
+  claim every tile in result {
+    any gap in old missing { gap.tile == tile }
+  }
+
+  claim if (old missing).all_distinct(gap => gap.tile) { result.all_distinct(tile => tile) }
+  claim every later in 0..result.size {
+    every earlier in 0..later {
+      any first in old missing {
+        first.tile == result[earlier] and any second in old missing {
+          second.tile == result[later] and is_in_order(first, second, area)
+        }
+      }
+    }
+  }
+
+  missing.sort_by(gap => (gap.sharpness, distance_from_middle(gap.cell, area)))
+  missing.map(gap => gap.tile)
+}
+
+// Ranks how well a borrowed patch stands in for a tile at `level`. It's -1 if there's a hole, a
+// coarser tile's own level, or `level` for finer tiles.
+fn Patch.sharpness<n>(self, level: Int) -> Int {
+  if not @holes.is_empty() { return -1 }
+  piece = @pieces.first() else panic("a cell is never empty, so it has a piece or a hole")
+  min(piece.tile.level, level)
+}
+
+// Returns twice the distance between the two middles, on the axis where it's greatest.
+fn distance_from_middle<n>(cell: Area<n>, area: Area<n>) -> i128 {
+  claim result >= 0 and every axis in 0..n { distance_on(cell, area, axis) <= result }
+  claim result == 0 or any axis in 0..n { distance_on(cell, area, axis) == result }
+
+  var distance: i128 = 0
+  for axis in 0..n {
+    offset = i128(cell.low[axis]) + cell.high[axis] - area.low[axis] - area.high[axis]
+    distance = max(distance, max(offset, -offset))
+  }
+
+  distance
+}
+
+// Fills a cell of a view whose wanted tile is missing.
+fn borrowed_patch<T: Owned, n>(store: Store<T, n>, view: View<n>, cell: Area<n>) -> Patch<n> {
+  require store.grid.has_level(view.level)
+  proved require store.grid.is_cell(cell, view.area, view.level)
+  proved require not store.has(store.grid.tile_over(view.level, cell.low))
+
+  claim every point: [Int; n] {
+    times_covered(result.pieces, result.holes, point) == Int(cell.holds(point))
+  }
+
+  claim shows_best(result.pieces, result.holes, store, view)
+  claim have_right_sources(result.pieces, store.grid)
+
+  if nearest_coarser(store, cell, view.level) is some(tile) and has_gap(store, cell, view.level) {
+    coarser = Patch { pieces: [piece_of(store.grid, tile, cell)] }
+    proof covered_by_one(coarser)
+    return coarser
+  }
+
+  if finer_patch(store, cell, view.level) is some(finer) { return finer }
+  blank = Patch { holes: [cell] }
+  proof covered_by_one(blank)
+  blank
+}
+
+// Whether the tiles that are finer than `level` leave any of a cell uncovered.
+internal fn has_gap<T: Owned, n>(store: Store<T, n>, cell: Area<n>, level: Int) -> Bool {
+  require store.grid.has_level(level)
+  proved require is_in_one_tile(store.grid, cell, level)
+  decreases (store.grid.finest_level() - level, n + 1)
+
+  claim terminates
+  claim result == lacks_some_finer(store, cell, level)
+
+  if not store.has_finer(store.grid.tile_at(level, cell.low)) {
+    proof nothing_is_finer(store, cell, level)
+    return true
+  }
+
+  // allow(deep-input): Each level takes a call for each axis, and a grid has at most 63 levels.
+  has_gap_in_parts(store, cell, level, uncut_axes: n)
+}
+
+// A tile may have billions of parts, so this cuts them off one at a time, an axis after another.
+// Each that it gets past is stored or has stored tiles inside it.
+fn has_gap_in_parts<T: Owned, n>(
+  store: Store<T, n>,
+  area: Area<n>,
+  level: Int,
+  uncut_axes: Int,
+) -> Bool {
+  require 0 <= level < store.grid.finest_level(), 0 <= uncut_axes <= n
+  proved require is_cut_from(area, area, store.grid.span(level + 1), uncut_axes)
+  decreases (store.grid.finest_level() - level, uncut_axes)
+
+  claim result == lacks_some_finer(store, area, level)
+
+  if uncut_axes == 0 {
+    proof cut_gives_cells(store.grid, area, area, level + 1)
+    child = store.grid.tile_at(level + 1, area.low)
+    return not store.has(child) and has_gap(store, area, level + 1)
+  }
+
+  axis = uncut_axes - 1
+  step = store.grid.span(level + 1)[axis]
+  var rest = area
+  while next_multiple(rest.low[axis], step) is some(edge) and edge < rest.high[axis] {
+    decreases rest.high[axis] - rest.low[axis]
+    invariant is_cut_from(rest, rest, store.grid.span(level + 1), uncut_axes)
+    invariant lacks_some_finer(store, rest, level) == lacks_some_finer(store, area, level)
+
+    var slice = copy rest
+    slice.high[axis] = edge
+    if has_gap_in_parts(store, slice, level, uncut_axes: axis) { return true }
+    rest.low[axis] = edge
+  }
+
+  has_gap_in_parts(store, rest, level, uncut_axes: axis)
+}
+
+// Fills a cell from the nearest levels that are finer than `level`, with holes where they have
+// nothing. Returns none if they show none of it.
+fn finer_patch<T: Owned, n>(store: Store<T, n>, cell: Area<n>, level: Int) -> Patch<n>? {
+  require store.grid.has_level(level)
+  proved require is_in_one_tile(store.grid, cell, level)
+  decreases store.grid.finest_level() - level
+
+  claim terminates
+  claim match result {
+    some(patch) => shows_finer(patch.pieces, patch.holes, store, level)
+      and have_right_sources(patch.pieces, store.grid)
+      and every point: [Int; n] {
+        times_covered(patch.pieces, patch.holes, point) == Int(cell.holds(point))
+      }
+    none => lacks_all_finer(store, cell, level)
+  }
+
+  if not store.has_finer(store.grid.tile_at(level, cell.low)) {
+    proof nothing_is_finer(store, cell, level)
+    return none
+  }
+
+  var patch = Patch<n> {}
+  parts = store.grid.cells(cell, level + 1)
+  for done, part in parts {
+    invariant shows_finer(patch.pieces, patch.holes, store, level)
+    invariant every point: [Int; n] {
+      times_covered(patch.pieces, patch.holes, point) == times_held(parts[..done], point)
+    }
+
+    child = store.grid.tile_at(level + 1, part.low)
+    if store.has(child) {
+      patch.pieces.push(piece_of(store.grid, child, part))
+      continue
+    }
+
+    // allow(deep-input): Each call goes one level finer, and a grid has at most 63 levels.
+    if finer_patch(store, part, level + 1) is some(inner) {
+      patch.pieces.extend(inner.pieces)
+      patch.holes.extend(inner.holes)
+    } else {
+      patch.holes.push(part)
+    }
+  }
+
+  // The finer tiles may all be outside the cell. They mustn't break its hole into smaller ones, or
+  // removing a tile that the view doesn't use would change the view.
+  if patch.pieces.is_empty() { none } else { patch }
+}
+
+internal fn nearest_coarser<T: Owned, n>(
+  store: Store<T, n>,
+  cell: Area<n>,
+  level: Int,
+) -> Tile<n>? {
+  require store.grid.has_level(level)
+  proved require is_in_one_tile(store.grid, cell, level)
+
+  claim every point: [Int; n] {
+    if cell.holds(point) { coarser_tile(store, level, point) == result }
+  }
+
+  prove every point: [Int; n] {
+    if cell.holds(point) {
+      coarser_tile(store, level, point) == coarser_tile(store, level, cell.low)
+    }
+  } by {
+    share_coarser_tile(store, level, point, cell.low)
+  }
+
+  for coarser in reverse 0..level {
+    invariant coarser_tile(store, level, cell.low) == coarser_tile(store, coarser, cell.low)
+
+    tile = store.grid.tile_at(coarser, cell.low)
+    if store.has(tile) { return tile }
+  }
+
+  none
+}
+
+fn piece_of<n>(grid: Grid<n>, tile: Tile<n>, cell: Area<n>) -> Piece<n> {
+  require grid.has_level(tile.level)
+  proved require cell.holds(cell.low)
+  proved require every point: [Int; n] {
+    if cell.holds(point) { grid.lies_in(point, tile) }
+  }
+
+  claim result.tile == tile and result.area == cell
+  claim has_right_source(result, grid)
+  claim result.source.fits_in(grid.tile_size)
+
+  proof offsets_are_remainders(grid, tile, cell)
+  var source = Source { low: [0.0; n], high: [0.0; n] }
+  for axis, length in grid.span(tile.level) {
+    // The offsets are taken as integers, since a float can't tell far-off samples apart.
+    start = cell.low[axis].floor_mod(length)
+    end = (cell.high[axis] - 1).floor_mod(length) + 1
+    scale = F64(length / grid.tile_size[axis])
+
+    // An offset above 2^53 is rounded, which could take it just past the tile's edge.
+    edge = F64(grid.tile_size[axis])
+    source.low[axis] = min(F64(start) / scale, edge)
+    source.high[axis] = min(F64(end) / scale, edge)
+    proof rounding_keeps_order(start, end, length / grid.tile_size[axis], grid.tile_size[axis])
+  }
+
+  Piece { tile, source, area: cell }
+}
+
+// The claims are written in terms of these definitions.
+
+pub spec fn times_covered<n>(pieces: [Piece<n>], holes: [Area<n>], point: [Int; n]) -> Int {
+  pieces.count(piece => piece.area.holds(point)) + times_held(holes, point)
+}
+
+// Whether each point of a piece has that piece's tile as its best, and no point of a hole has any.
+// No piece or hole is empty.
+pub spec fn shows_best<T: Owned, n>(
+  pieces: [Piece<n>],
+  holes: [Area<n>],
+  store: Store<T, n>,
+  view: View<n>,
+) -> Bool {
+  (every piece in pieces {
+    piece.area.holds(piece.area.low) and every point: [Int; n] {
+      if piece.area.holds(point) { best_tile(store, view, point) == piece.tile }
+    }
+  })
+    and every hole in holes {
+      hole.holds(hole.low) and every point: [Int; n] {
+        if hole.holds(point) { best_tile(store, view, point) is none }
+      }
+    }
+}
+
+// Whether no piece or hole crosses the edge of a tile at a level.
+pub spec fn stay_in_tiles<n>(
+  pieces: [Piece<n>],
+  holes: [Area<n>],
+  grid: Grid<n>,
+  level: Int,
+) -> Bool {
+  (every piece in pieces { is_in_one_tile(grid, piece.area, level) })
+    and every hole in holes { is_in_one_tile(grid, hole, level) }
+}
+
+pub spec fn is_in_one_tile<n>(grid: Grid<n>, cell: Area<n>, level: Int) -> Bool {
+  grid.has_level(level) and cell.holds(cell.low) and every point: [Int; n] {
+    if cell.holds(point) {
+      grid.tile_over(level, point) == grid.tile_over(level, cell.low)
+    }
+  }
+}
+
+pub spec fn have_right_sources<n>(pieces: [Piece<n>], grid: Grid<n>) -> Bool {
+  every piece in pieces {
+    has_right_source(piece, grid) and piece.source.fits_in(grid.tile_size)
+  }
+}
+
+// Whether a piece's source is its area, counted in its tile's own samples.
+pub spec fn has_right_source<n>(piece: Piece<n>, grid: Grid<n>) -> Bool {
+  opaque
+
+  every axis in 0..n {
+    is_same_spot(piece.source.low[axis], piece.area.low[axis], grid, piece.tile, axis)
+      and is_same_spot(piece.source.high[axis], piece.area.high[axis], grid, piece.tile, axis)
+  }
+}
+
+// Whether `in_tile` is the coordinate `at` in a tile's own samples, rounded but still in the tile.
+spec fn is_same_spot<n>(in_tile: F64, at: Int, grid: Grid<n>, tile: Tile<n>, axis: Int) -> Bool {
+  require 0 <= axis < n
+
+  offset = at - grid.low_edge(tile, axis)
+  scale = grid.scale(tile.level, axis)
+  0 <= offset <= Int.max_value()
+    and scale <= Int.max_value()
+    and identical(in_tile, min(F64(offset) / F64(scale), F64(grid.tile_size[axis])))
+}
+
+pub spec fn lists_missing<T: Owned, n>(
+  fetch: [Tile<n>],
+  store: Store<T, n>,
+  view: View<n>,
+) -> Bool {
+  every tile: Tile<n> { fetch.has(tile) == is_missing(store, view, tile) }
+}
+
+// Whether a tile is at a view's level, lies under some point of its area, and isn't stored.
+pub spec fn is_missing<T: Owned, n>(store: Store<T, n>, view: View<n>, tile: Tile<n>) -> Bool {
+  tile.level == view.level
+    and not store.has(tile)
+    and any point: [Int; n] { view.area.holds(point) and store.grid.lies_in(point, tile) }
+}
