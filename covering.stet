@@ -2,10 +2,11 @@
 
 part proofs/covering
 
-import ./area { Area, is_cut_from, next_multiple, times_held }
-import ./best { best_tile, coarser_tile, finer_tile }
+import ./area { Area, times_held }
+import ./best { best_tile, finer_tile }
 import ./cover { Cover, Piece, Source, View }
-import ./grid { Grid, Tile, cut_gives_cells, lies_between_edges, share_coarser_tiles, tiles_nest }
+import ./grid { Grid, Tile, is_in_one_tile, lies_between_edges }
+import ./search { has_gap, lacks_all_finer, nearest_coarser, nothing_is_finer, share_coarser_tile }
 import ./store { Store }
 import ./urgency { is_blurrier, is_most_urgent_first, may_precede, off_center, sharpness_at }
 
@@ -156,61 +157,6 @@ fn borrowed_patch<T: Owned, n>(store: Store<T, n>, view: View<n>, cell: Area<n>)
   blank
 }
 
-// Whether the tiles that are finer than `level` leave any of a cell uncovered.
-internal fn has_gap<T: Owned, n>(store: Store<T, n>, cell: Area<n>, level: Int) -> Bool {
-  require store.grid.has_level(level)
-  proved require is_in_one_tile(store.grid, cell, level)
-  decreases (store.grid.finest_level() - level, n + 1)
-
-  claim terminates
-  claim result == lacks_some_finer(store, cell, level)
-
-  if not store.has_finer(store.grid.tile_at(level, cell.low)) {
-    proof nothing_is_finer(store, cell, level)
-    return true
-  }
-
-  // allow(deep-input): Each level takes a call for each axis, and a grid has at most 63 levels.
-  has_gap_in_parts(store, cell, level, uncut_axes: n)
-}
-
-// A tile may have billions of parts, so this cuts them off one at a time, an axis after another.
-// Each that it gets past is stored or has stored tiles inside it.
-fn has_gap_in_parts<T: Owned, n>(
-  store: Store<T, n>,
-  area: Area<n>,
-  level: Int,
-  uncut_axes: Int,
-) -> Bool {
-  require 0 <= level < store.grid.finest_level(), 0 <= uncut_axes <= n
-  proved require is_cut_from(area, area, store.grid.span(level + 1), uncut_axes)
-  decreases (store.grid.finest_level() - level, uncut_axes)
-
-  claim result == lacks_some_finer(store, area, level)
-
-  if uncut_axes == 0 {
-    proof cut_gives_cells(store.grid, area, area, level + 1)
-    child = store.grid.tile_at(level + 1, area.low)
-    return not store.has(child) and has_gap(store, area, level + 1)
-  }
-
-  axis = uncut_axes - 1
-  step = store.grid.span(level + 1)[axis]
-  var rest = area
-  while next_multiple(rest.low[axis], step) is some(edge) and edge < rest.high[axis] {
-    decreases rest.high[axis] - rest.low[axis]
-    invariant is_cut_from(rest, rest, store.grid.span(level + 1), uncut_axes)
-    invariant lacks_some_finer(store, rest, level) == lacks_some_finer(store, area, level)
-
-    var slice = copy rest
-    slice.high[axis] = edge
-    if has_gap_in_parts(store, slice, level, uncut_axes: axis) { return true }
-    rest.low[axis] = edge
-  }
-
-  has_gap_in_parts(store, rest, level, uncut_axes: axis)
-}
-
 // Fills a cell from the nearest levels that are finer than `level`, with holes where they have
 // nothing. Returns none if they show none of it.
 fn finer_patch<T: Owned, n>(store: Store<T, n>, cell: Area<n>, level: Int) -> Patch<n>? {
@@ -259,36 +205,6 @@ fn finer_patch<T: Owned, n>(store: Store<T, n>, cell: Area<n>, level: Int) -> Pa
   // The finer tiles may all be outside the cell. They mustn't break its hole into smaller ones, or
   // removing a tile that the view doesn't use would change the view.
   if patch.pieces.is_empty() { none } else { patch }
-}
-
-internal fn nearest_coarser<T: Owned, n>(
-  store: Store<T, n>,
-  cell: Area<n>,
-  level: Int,
-) -> Tile<n>? {
-  require store.grid.has_level(level)
-  proved require is_in_one_tile(store.grid, cell, level)
-
-  claim every point: [Int; n] {
-    if cell.holds(point) { coarser_tile(store, level, point) == result }
-  }
-
-  prove every point: [Int; n] {
-    if cell.holds(point) {
-      coarser_tile(store, level, point) == coarser_tile(store, level, cell.low)
-    }
-  } by {
-    share_coarser_tile(store, level, point, cell.low)
-  }
-
-  for coarser in reverse 0..level {
-    invariant coarser_tile(store, level, cell.low) == coarser_tile(store, coarser, cell.low)
-
-    tile = store.grid.tile_at(coarser, cell.low)
-    if store.has(tile) { return tile }
-  }
-
-  none
 }
 
 fn piece_of<n>(grid: Grid<n>, tile: Tile<n>, cell: Area<n>) -> Piece<n> {
@@ -355,14 +271,6 @@ pub spec fn stay_in_tiles<n>(
 ) -> Bool {
   (every piece in pieces { is_in_one_tile(grid, piece.area, level) })
     and every hole in holes { is_in_one_tile(grid, hole, level) }
-}
-
-pub spec fn is_in_one_tile<n>(grid: Grid<n>, cell: Area<n>, level: Int) -> Bool {
-  grid.has_level(level) and cell.holds(cell.low) and every point: [Int; n] {
-    if cell.holds(point) {
-      grid.tile_over(level, point) == grid.tile_over(level, cell.low)
-    }
-  }
 }
 
 pub spec fn have_right_sources<n>(pieces: [Piece<n>], grid: Grid<n>) -> Bool {

@@ -319,6 +319,15 @@ pub spec fn Grid.is_cell<n>(self, cell: Area<n>, area: Area<n>, level: Int) -> B
   }
 }
 
+// Whether a cell isn't empty, and lies in just one tile of a level.
+pub spec fn is_in_one_tile<n>(grid: Grid<n>, cell: Area<n>, level: Int) -> Bool {
+  grid.has_level(level) and cell.holds(cell.low) and every point: [Int; n] {
+    if cell.holds(point) {
+      grid.tile_over(level, point) == grid.tile_over(level, cell.low)
+    }
+  }
+}
+
 // Whether a cell has a tile's edges, apart from those that are outside an area.
 pub spec fn Grid.is_clipped<n>(self, cell: Area<n>, area: Area<n>, tile: Tile<n>) -> Bool {
   opaque

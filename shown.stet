@@ -5,10 +5,8 @@ part proofs/shown
 import ./area { Area, times_held }
 import ./best { best_tile, coarser_tile, finer_tile, has_complete_set, is_shown }
 import ./cover { View }
-import ./covering {
-  has_gap, is_in_one_tile, lacks_some_finer, nearest_coarser, nothing_is_finer, share_coarser_tile,
-}
-import ./grid { Grid, Tile, share_coarser_tiles }
+import ./grid { Grid, Tile, is_in_one_tile, share_coarser_tiles }
+import ./search { has_gap, lacks_some_finer, nearest_coarser, nothing_is_finer, share_coarser_tile }
 import ./store { Store }
 
 // A step is a look at one place in the store, such as a cell's tile. It takes about as long as

@@ -4,8 +4,9 @@ part proofs/useful
 
 import ./best { best_tile }
 import ./cover { View }
-import ./covering { cover_view, has_gap, is_missing, nearest_coarser }
+import ./covering { cover_view, is_missing }
 import ./grid { Grid, Tile, tiles_nest_once }
+import ./search { has_gap, nearest_coarser }
 import ./store { Store }
 import ./worth { fetch_place, is_useful_to, preview_place, stand_in }
 
