@@ -5,15 +5,16 @@ part proofs/covering
 import ./area { Area, times_held }
 import ./best { best_tile, finer_tile }
 import ./cover { Cover, Piece, Source, View }
+import ./fetch {
+  Missing, distance_from_middle, is_in_order, is_ranked_right, most_urgent_first, ranks_give_order,
+}
 import ./grid { Grid, Tile, is_in_one_tile, lies_between_edges }
 import ./search { has_gap, lacks_all_finer, nearest_coarser, nothing_is_finer, share_coarser_tile }
 import ./store { Store }
-import ./urgency { is_blurrier, is_most_urgent_first, may_precede, off_center, sharpness_at }
+import ./urgency { is_most_urgent_first, may_precede, off_center, sharpness_at }
 
 // The pieces and holes that make up one cell, which is a part of a view that lies in one tile.
 data Patch<n> { pieces: List<Piece<n>> = [], holes: List<Area<n>> = [] }
-
-data Missing<n> { tile: Tile<n>, cell: Area<n>, sharpness: Int }
 
 pub fn cover_view<T: Owned, n>(store: Store<T, n>, view: View<n>) -> Cover<n> {
   require store.grid.has_level(view.level)
@@ -40,17 +41,17 @@ pub fn cover_view<T: Owned, n>(store: Store<T, n>, view: View<n>) -> Cover<n> {
     invariant shows_best(cover.pieces, cover.holes, store, view)
       and have_right_sources(cover.pieces, store.grid)
       and stay_in_tiles(cover.pieces, cover.holes, store.grid, view.level)
-      and every gap in missing { is_missing(store, view, gap.tile) }
+      and every entry in missing { is_missing(store, view, entry.tile) }
 
-    invariant every gap in missing { is_ranked_right(gap, store, view) }
-    invariant missing.all_distinct(gap => gap.tile)
-    invariant every gap in missing {
-      any earlier in cells[..done] { gap.tile == store.grid.tile_over(view.level, earlier.low) }
+    invariant every entry in missing { is_ranked_right(entry, store, view) }
+    invariant missing.all_distinct(entry => entry.tile)
+    invariant every entry in missing {
+      any earlier in cells[..done] { entry.tile == store.grid.tile_over(view.level, earlier.low) }
     }
 
     invariant every earlier in cells[..done] {
       store.has(store.grid.tile_over(view.level, earlier.low))
-        or any gap in missing { gap.tile == store.grid.tile_over(view.level, earlier.low) }
+        or any entry in missing { entry.tile == store.grid.tile_over(view.level, earlier.low) }
     }
 
     wanted = store.grid.tile_at(view.level, cell.low)
@@ -61,9 +62,9 @@ pub fn cover_view<T: Owned, n>(store: Store<T, n>, view: View<n>) -> Cover<n> {
       proof patch_stays_in_tile(patch, cell, store.grid, view.level)
       cover.pieces.extend(patch.pieces)
       cover.holes.extend(patch.holes)
-      gap = Missing { tile: wanted, sharpness: patch.sharpness(view.level), cell }
-      proof patch_ranks_right(gap, patch, store, view)
-      missing.push(gap)
+      entry = Missing { tile: wanted, sharpness: patch.sharpness(view.level), cell }
+      proof patch_ranks_right(entry, patch, store, view)
+      missing.push(entry)
     }
   }
 
@@ -75,7 +76,7 @@ pub fn cover_view<T: Owned, n>(store: Store<T, n>, view: View<n>) -> Cover<n> {
     ranks_give_order(first, second, store, view)
   }
 
-  cover.fetch = most_useful_first(missing, view.area)
+  cover.fetch = most_urgent_first(missing, view.area)
 
   prove every point: [Int; n] {
     if view.area.holds(point) {
@@ -89,47 +90,11 @@ pub fn cover_view<T: Owned, n>(store: Store<T, n>, view: View<n>) -> Cover<n> {
   cover
 }
 
-fn most_useful_first<n>(take missing: List<Missing<n>>, area: Area<n>) -> List<Tile<n>> {
-  claim every gap in old missing { result.has(gap.tile) }
-  claim every tile in result {
-    any gap in old missing { gap.tile == tile }
-  }
-
-  claim if (old missing).all_distinct(gap => gap.tile) { result.all_distinct(tile => tile) }
-  claim every later in 0..result.size {
-    every earlier in 0..later {
-      any first in old missing {
-        first.tile == result[earlier] and any second in old missing {
-          second.tile == result[later] and is_in_order(first, second, area)
-        }
-      }
-    }
-  }
-
-  missing.sort_by(gap => (gap.sharpness, distance_from_middle(gap.cell, area)))
-  missing.map(gap => gap.tile)
-}
-
-// Ranks how well a borrowed patch stands in for a tile at `level`. It's -1 if there's a hole, a
-// coarser tile's own level, or `level` for finer tiles.
+// Ranks how well a borrowed patch stands in for a tile at `level`, as `Missing` describes.
 fn Patch.sharpness<n>(self, level: Int) -> Int {
   if not @holes.is_empty() { return -1 }
   piece = @pieces.first() else panic("a cell is never empty, so it has a piece or a hole")
   min(piece.tile.level, level)
-}
-
-// Returns twice the distance between the two middles, on the axis where it's greatest.
-fn distance_from_middle<n>(cell: Area<n>, area: Area<n>) -> i128 {
-  claim result >= 0 and every axis in 0..n { distance_on(cell, area, axis) <= result }
-  claim result == 0 or any axis in 0..n { distance_on(cell, area, axis) == result }
-
-  var distance: i128 = 0
-  for axis in 0..n {
-    offset = i128(cell.low[axis]) + cell.high[axis] - area.low[axis] - area.high[axis]
-    distance = max(distance, max(offset, -offset))
-  }
-
-  distance
 }
 
 // Fills a cell of a view whose wanted tile is missing.

@@ -49,86 +49,44 @@ proof fn rounding_keeps_order(start: Int, end: Int, scale: Int, size: Int) {
     <= F64(size)
 }
 
-// Twice the distance between the two middles on one axis.
-spec fn distance_on<n>(cell: Area<n>, area: Area<n>, axis: Int) -> Int {
-  require 0 <= axis < n
-
-  (cell.low[axis] + cell.high[axis] - area.low[axis] - area.high[axis]).abs()
-}
-
-// Whether a missing tile's cell and sharpness say what the rule for fetching does.
-spec fn is_ranked_right<T: Owned, n>(gap: Missing<n>, store: Store<T, n>, view: View<n>) -> Bool {
-  opaque
-
-  distance_from_middle(gap.cell, view.area) == off_center(store.grid, view, gap.tile)
-    and (any point: [Int; n] {
-      view.area.holds(point)
-        and store.grid.lies_in(point, gap.tile)
-        and sharpness_at(store, view, point) == gap.sharpness
-    })
-    and every point: [Int; n] {
-      if view.area.holds(point) and store.grid.lies_in(point, gap.tile) {
-        sharpness_at(store, view, point) >= gap.sharpness
-      }
-    }
-}
-
-spec fn is_in_order<n>(first: Missing<n>, second: Missing<n>, area: Area<n>) -> Bool {
-  first.sharpness < second.sharpness
-    or (first.sharpness == second.sharpness
-      and distance_from_middle(first.cell, area) <= distance_from_middle(second.cell, area))
-}
-
-proof fn ranks_give_order<T: Owned, n>(
-  first: Missing<n>,
-  second: Missing<n>,
-  store: Store<T, n>,
-  view: View<n>,
-) {
-  require is_ranked_right(first, store, view), is_ranked_right(second, store, view)
-  require is_in_order(first, second, view.area)
-
-  claim may_precede(store, view, first.tile, second.tile)
-}
-
 proof fn patch_ranks_right<T: Owned, n>(
-  gap: Missing<n>,
+  entry: Missing<n>,
   patch: Patch<n>,
   store: Store<T, n>,
   view: View<n>,
 ) {
-  require store.grid.is_cell(gap.cell, view.area, view.level)
-  require gap.tile == store.grid.tile_over(view.level, gap.cell.low), not store.has(gap.tile)
-  require store.grid.is_clipped(gap.cell, view.area, gap.tile)
+  require store.grid.is_cell(entry.cell, view.area, view.level)
+  require entry.tile == store.grid.tile_over(view.level, entry.cell.low), not store.has(entry.tile)
+  require store.grid.is_clipped(entry.cell, view.area, entry.tile)
   require shows_best(patch.pieces, patch.holes, store, view)
   require every point: [Int; n] {
-    times_covered(patch.pieces, patch.holes, point) == Int(gap.cell.holds(point))
+    times_covered(patch.pieces, patch.holes, point) == Int(entry.cell.holds(point))
   }
 
-  require gap.sharpness
+  require entry.sharpness
     == if patch.holes.is_empty() and patch.pieces.size > 0 {
       min(patch.pieces[0].tile.level, view.level)
     } else {
       -1
     }
 
-  claim is_ranked_right(gap, store, view)
+  claim is_ranked_right(entry, store, view)
 
-  prove distance_from_middle(gap.cell, view.area) == off_center(store.grid, view, gap.tile)
+  prove distance_from_middle(entry.cell, view.area) == off_center(store.grid, view, entry.tile)
 
   if patch.holes.is_empty() {
     spot = patch.pieces[0].area.low
     prove times_covered(patch.pieces, patch.holes, spot) > 0
-    prove sharpness_at(store, view, spot) == gap.sharpness
+    prove sharpness_at(store, view, spot) == entry.sharpness
     prove every point: [Int; n] {
-      if gap.cell.holds(point) { sharpness_at(store, view, point) == gap.sharpness }
+      if entry.cell.holds(point) { sharpness_at(store, view, point) == entry.sharpness }
     } by {
       share_coarser_tile(store, view.level, point, spot)
     }
   } else {
     spot = patch.holes[0].low
     prove times_covered(patch.pieces, patch.holes, spot) > 0
-    prove sharpness_at(store, view, spot) == gap.sharpness
+    prove sharpness_at(store, view, spot) == entry.sharpness
   }
 }
 
