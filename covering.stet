@@ -3,12 +3,16 @@
 part proofs/covering
 
 import ./area { Area, times_held }
-import ./best { best_tile, finer_tile }
-import ./cover { Cover, Piece, Source, View }
+import ./best { finer_tile }
+import ./cover { Cover, Piece, View }
+import ./cover_rules {
+  have_right_sources, is_missing, lists_missing, shows_best, stay_in_tiles, times_covered,
+}
 import ./fetch {
   Missing, distance_from_middle, is_in_order, is_ranked_right, most_urgent_first, ranks_give_order,
 }
-import ./grid { Grid, Tile, is_in_one_tile, lies_between_edges }
+import ./grid { Grid, is_in_one_tile }
+import ./piece { piece_of }
 import ./search { has_gap, lacks_all_finer, nearest_coarser, nothing_is_finer, share_coarser_tile }
 import ./store { Store }
 import ./urgency { is_most_urgent_first, may_precede, off_center, sharpness_at }
@@ -170,112 +174,4 @@ fn finer_patch<T: Owned, n>(store: Store<T, n>, cell: Area<n>, level: Int) -> Pa
   // The finer tiles may all be outside the cell. They mustn't break its hole into smaller ones, or
   // removing a tile that the view doesn't use would change the view.
   if patch.pieces.is_empty() { none } else { patch }
-}
-
-fn piece_of<n>(grid: Grid<n>, tile: Tile<n>, cell: Area<n>) -> Piece<n> {
-  require grid.has_level(tile.level)
-  proved require cell.holds(cell.low)
-  proved require every point: [Int; n] {
-    if cell.holds(point) { grid.lies_in(point, tile) }
-  }
-
-  claim result.tile == tile and result.area == cell
-  claim has_right_source(result, grid)
-  claim result.source.fits_in(grid.tile_size)
-
-  proof offsets_are_remainders(grid, tile, cell)
-  var source = Source { low: [0.0; n], high: [0.0; n] }
-  for axis, length in grid.span(tile.level) {
-    // The offsets are taken as integers, since a float can't tell far-off samples apart.
-    start = cell.low[axis].floor_mod(length)
-    end = (cell.high[axis] - 1).floor_mod(length) + 1
-    scale = F64(length / grid.tile_size[axis])
-
-    // An offset above 2^53 is rounded, which could take it just past the tile's edge.
-    edge = F64(grid.tile_size[axis])
-    source.low[axis] = min(F64(start) / scale, edge)
-    source.high[axis] = min(F64(end) / scale, edge)
-    proof rounding_keeps_order(start, end, length / grid.tile_size[axis], grid.tile_size[axis])
-  }
-
-  Piece { tile, source, area: cell }
-}
-
-// The claims are written in terms of these definitions.
-
-pub spec fn times_covered<n>(pieces: [Piece<n>], holes: [Area<n>], point: [Int; n]) -> Int {
-  pieces.count(piece => piece.area.holds(point)) + times_held(holes, point)
-}
-
-// Whether each point of a piece has that piece's tile as its best, and no point of a hole has any.
-// No piece or hole is empty.
-pub spec fn shows_best<T: Owned, n>(
-  pieces: [Piece<n>],
-  holes: [Area<n>],
-  store: Store<T, n>,
-  view: View<n>,
-) -> Bool {
-  (every piece in pieces {
-    piece.area.holds(piece.area.low) and every point: [Int; n] {
-      if piece.area.holds(point) { best_tile(store, view, point) == piece.tile }
-    }
-  })
-    and every hole in holes {
-      hole.holds(hole.low) and every point: [Int; n] {
-        if hole.holds(point) { best_tile(store, view, point) is none }
-      }
-    }
-}
-
-// Whether no piece or hole crosses the edge of a tile at a level.
-pub spec fn stay_in_tiles<n>(
-  pieces: [Piece<n>],
-  holes: [Area<n>],
-  grid: Grid<n>,
-  level: Int,
-) -> Bool {
-  (every piece in pieces { is_in_one_tile(grid, piece.area, level) })
-    and every hole in holes { is_in_one_tile(grid, hole, level) }
-}
-
-pub spec fn have_right_sources<n>(pieces: [Piece<n>], grid: Grid<n>) -> Bool {
-  every piece in pieces {
-    has_right_source(piece, grid) and piece.source.fits_in(grid.tile_size)
-  }
-}
-
-// Whether a piece's source is its area, counted in its tile's own samples.
-pub spec fn has_right_source<n>(piece: Piece<n>, grid: Grid<n>) -> Bool {
-  opaque
-
-  every axis in 0..n {
-    is_same_spot(piece.source.low[axis], piece.area.low[axis], grid, piece.tile, axis)
-      and is_same_spot(piece.source.high[axis], piece.area.high[axis], grid, piece.tile, axis)
-  }
-}
-
-// Whether `in_tile` is the coordinate `at` in a tile's own samples, rounded but still in the tile.
-spec fn is_same_spot<n>(in_tile: F64, at: Int, grid: Grid<n>, tile: Tile<n>, axis: Int) -> Bool {
-  require 0 <= axis < n
-
-  offset = at - grid.low_edge(tile, axis)
-  scale = grid.scale(tile.level, axis)
-  0 <= offset <= Int.max_value()
-    and scale <= Int.max_value()
-    and identical(in_tile, min(F64(offset) / F64(scale), F64(grid.tile_size[axis])))
-}
-
-pub spec fn lists_missing<T: Owned, n>(
-  fetch: [Tile<n>],
-  store: Store<T, n>,
-  view: View<n>,
-) -> Bool {
-  every tile: Tile<n> { fetch.has(tile) == is_missing(store, view, tile) }
-}
-
-// Whether a tile is at a view's level, lies under some point of its area, and isn't stored.
-pub spec fn is_missing<T: Owned, n>(store: Store<T, n>, view: View<n>, tile: Tile<n>) -> Bool {
-  tile.level == view.level
-    and not store.has(tile)
-    and any point: [Int; n] { view.area.holds(point) and store.grid.lies_in(point, tile) }
 }

@@ -1,3 +1,5 @@
+import ./cover { Source }
+import ./grid { Tile }
 import ./tests/helpers { at, line }
 
 fn store_of<n>(grid: Grid<n>, tiles: [Tile<n>]) -> Store<u8, n> {

@@ -6,7 +6,7 @@ must only panic explicitly
 part proofs/loading, proofs/removal
 
 import ./best { best_tile, coarser_tile, finer_tile, has_complete_set, is_shown }
-import ./covering { is_missing, lists_missing, shows_best, times_covered }
+import ./cover_rules { is_missing, lists_missing, shows_best, times_covered }
 import ./store { Store }
 import ./tilemap { Cover, Grid, Tile, TileMap, View }
 import ./useful { stand_in_is_over }

@@ -6,9 +6,8 @@ pub module
 import ./area
 import ./best { is_shown }
 import ./cover
-import ./covering {
-  cover_view, have_right_sources, lists_missing, shows_best, stay_in_tiles, times_covered,
-}
+import ./cover_rules { have_right_sources, lists_missing, shows_best, stay_in_tiles, times_covered }
+import ./covering { cover_view }
 import ./grid
 import ./requests { Requests }
 import ./shown { add_shown_tiles }

@@ -4,7 +4,8 @@ part proofs/useful
 
 import ./best { best_tile }
 import ./cover { View }
-import ./covering { cover_view, is_missing }
+import ./cover_rules { is_missing }
+import ./covering { cover_view }
 import ./grid { Grid, Tile, tiles_nest_once }
 import ./search { has_gap, nearest_coarser }
 import ./store { Store }

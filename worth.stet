@@ -2,7 +2,7 @@
 
 import ./best { best_tile, has_complete_set }
 import ./cover { View }
-import ./covering { is_missing }
+import ./cover_rules { is_missing }
 import ./grid { Grid, Tile }
 import ./store { Store }
 

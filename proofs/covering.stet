@@ -13,42 +13,6 @@ spec fn shows_finer<T: Owned, n>(
   }) and every hole in holes { hole.holds(hole.low) and lacks_all_finer(store, hole, level) }
 }
 
-spec fn last_point<n>(cell: Area<n>) -> [Int; n] {
-  require cell.holds(cell.low)
-  claim every axis in 0..n { result[axis] == cell.high[axis] - 1 }
-
-  var last = cell.high
-  for axis in 0..n { last[axis] -= 1 }
-  last
-}
-
-// A cell's first and last samples are in its tile, so their remainders count from that tile's edge.
-proof fn offsets_are_remainders<n>(grid: Grid<n>, tile: Tile<n>, cell: Area<n>) {
-  require grid.has_level(tile.level), cell.holds(cell.low)
-  require every point: [Int; n] {
-    if cell.holds(point) { grid.lies_in(point, tile) }
-  }
-
-  claim every axis in 0..n {
-    length = grid.tile_size[axis] * grid.scale(tile.level, axis)
-    cell.low[axis].floor_mod(length) == cell.low[axis] - grid.low_edge(tile, axis)
-      and (cell.high[axis] - 1).floor_mod(length) == cell.high[axis] - 1 - grid.low_edge(tile, axis)
-  } by {
-    lies_between_edges(grid, tile)
-    prove grid.lies_in(cell.low, tile) and grid.lies_in(last_point(cell), tile)
-  }
-}
-
-proof fn rounding_keeps_order(start: Int, end: Int, scale: Int, size: Int) {
-  require 0 <= start <= end <= Int.max_value()
-  require 1 <= scale <= Int.max_value(), 1 <= size <= Int.max_value()
-
-  claim 0.0
-    <= min(F64(start) / F64(scale), F64(size))
-    <= min(F64(end) / F64(scale), F64(size))
-    <= F64(size)
-}
-
 proof fn patch_ranks_right<T: Owned, n>(
   entry: Missing<n>,
   patch: Patch<n>,
