@@ -1,4 +1,8 @@
-// Chooses the tiles that show an area.
+// Walks through a view, and chooses the tiles that show it.
+
+// shown.stet makes the same walk, so the two have to change together. They share their choices,
+// which are in search.stet. Their loops are apart because these ones build every piece and hole,
+// whatever that costs, and those keep only the tiles and give up once they've cost too much.
 
 part proofs/covering
 
@@ -13,7 +17,9 @@ import ./fetch {
 }
 import ./grid { Grid, is_in_one_tile }
 import ./piece { piece_of }
-import ./search { has_gap, lacks_all_finer, nearest_coarser, nothing_is_finer, share_coarser_tile }
+import ./search {
+  chosen_coarser, lacks_all_finer, may_have_finer, nearest_coarser, share_coarser_tile,
+}
 import ./store { Store }
 import ./urgency { is_most_urgent_first, may_precede, off_center, sharpness_at }
 
@@ -101,7 +107,7 @@ fn Patch.sharpness<n>(self, level: Int) -> Int {
   min(piece.tile.level, level)
 }
 
-// Fills a cell of a view whose wanted tile is missing.
+// Fills a cell of a view whose wanted tile is missing. Its twin in shown.stet is `add_from_cells`.
 fn borrowed_patch<T: Owned, n>(store: Store<T, n>, view: View<n>, cell: Area<n>) -> Patch<n> {
   require store.grid.has_level(view.level)
   proved require store.grid.is_cell(cell, view.area, view.level)
@@ -114,7 +120,7 @@ fn borrowed_patch<T: Owned, n>(store: Store<T, n>, view: View<n>, cell: Area<n>)
   claim shows_best(result.pieces, result.holes, store, view)
   claim have_right_sources(result.pieces, store.grid)
 
-  if nearest_coarser(store, cell, view.level) is some(tile) and has_gap(store, cell, view.level) {
+  if chosen_coarser(store, view, cell, nearest_coarser(store, cell, view.level)) is some(tile) {
     coarser = Patch { pieces: [piece_of(store.grid, tile, cell)] }
     proof covered_by_one(coarser)
     return coarser
@@ -127,7 +133,7 @@ fn borrowed_patch<T: Owned, n>(store: Store<T, n>, view: View<n>, cell: Area<n>)
 }
 
 // Fills a cell from the nearest levels that are finer than `level`, with holes where they have
-// nothing. Returns none if they show none of it.
+// nothing. Returns none if they show none of it. Its twin in shown.stet is `add_finer`.
 fn finer_patch<T: Owned, n>(store: Store<T, n>, cell: Area<n>, level: Int) -> Patch<n>? {
   require store.grid.has_level(level)
   proved require is_in_one_tile(store.grid, cell, level)
@@ -143,11 +149,7 @@ fn finer_patch<T: Owned, n>(store: Store<T, n>, cell: Area<n>, level: Int) -> Pa
     none => lacks_all_finer(store, cell, level)
   }
 
-  if not store.has_finer(store.grid.tile_at(level, cell.low)) {
-    proof nothing_is_finer(store, cell, level)
-    return none
-  }
-
+  if not may_have_finer(store, cell, level) { return none }
   var patch = Patch<n> {}
   parts = store.grid.cells(cell, level + 1)
   for done, part in parts {

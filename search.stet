@@ -4,7 +4,8 @@
 part proofs/search
 
 import ./area { Area, is_cut_from, next_multiple }
-import ./best { coarser_tile, finer_tile }
+import ./best { best_tile, coarser_tile, finer_tile }
+import ./cover { View }
 import ./grid { Tile, cut_gives_cells, is_in_one_tile, share_coarser_tiles, tiles_nest }
 import ./store { Store }
 
@@ -39,6 +40,44 @@ internal fn nearest_coarser<T: Owned, n>(
   none
 }
 
+// Makes the choice for a cell whose wanted tile is missing. Returns the coarser tile that the cell
+// shows, or none if it shows whatever finer ones there are. The caller finds the `nearest` coarser
+// tile, so that shown.stet can count the cost of that before a search for a gap begins.
+internal fn chosen_coarser<T: Owned, n>(
+  store: Store<T, n>,
+  view: View<n>,
+  cell: Area<n>,
+  nearest: Tile<n>?,
+) -> Tile<n>? {
+  require store.grid.has_level(view.level)
+  proved require store.grid.is_cell(cell, view.area, view.level)
+  proved require not store.has(store.grid.tile_over(view.level, cell.low))
+  proved require every point: [Int; n] {
+    if cell.holds(point) { coarser_tile(store, view.level, point) == nearest }
+  }
+
+  claim result is none or result == nearest
+  claim every point: [Int; n] {
+    if cell.holds(point) {
+      best_tile(store, view, point) == (result else finer_tile(store, view.level, point))
+    }
+  }
+
+  if nearest is not none and has_gap(store, cell, view.level) { nearest } else { none }
+}
+
+// Whether any finer tile is stored inside a cell's tile. It may still be outside the cell.
+internal fn may_have_finer<T: Owned, n>(store: Store<T, n>, cell: Area<n>, level: Int) -> Bool {
+  require store.grid.has_level(level)
+  proved require is_in_one_tile(store.grid, cell, level)
+
+  claim if result { level < store.grid.finest_level() } else { lacks_all_finer(store, cell, level) }
+
+  if store.has_finer(store.grid.tile_at(level, cell.low)) { return true }
+  proof nothing_is_finer(store, cell, level)
+  false
+}
+
 // Whether the tiles that are finer than `level` leave any of a cell uncovered.
 internal fn has_gap<T: Owned, n>(store: Store<T, n>, cell: Area<n>, level: Int) -> Bool {
   require store.grid.has_level(level)
@@ -48,10 +87,7 @@ internal fn has_gap<T: Owned, n>(store: Store<T, n>, cell: Area<n>, level: Int) 
   claim terminates
   claim result == lacks_some_finer(store, cell, level)
 
-  if not store.has_finer(store.grid.tile_at(level, cell.low)) {
-    proof nothing_is_finer(store, cell, level)
-    return true
-  }
+  if not may_have_finer(store, cell, level) { return true }
 
   // allow(deep-input): Each level takes a call for each axis, and a grid has at most 63 levels.
   has_gap_in_parts(store, cell, level, uncut_axes: n)

@@ -1,12 +1,19 @@
 // Finds the stored tiles that a view draws, in at most about one pass through the store.
 
+// These are the tiles of a cover's pieces, so this file and covering.stet have to change together.
+// They share their choices, which are in search.stet. Their loops are apart because a cover builds
+// every piece and hole, and a view that only keeps a region may have billions of those. The claims
+// hold both to best.stet.
+
 part proofs/shown
 
 import ./area { Area, times_held }
 import ./best { best_tile, coarser_tile, finer_tile, has_complete_set, is_shown }
 import ./cover { View }
 import ./grid { Grid, Tile, is_in_one_tile, share_coarser_tiles }
-import ./search { has_gap, lacks_some_finer, nearest_coarser, nothing_is_finer, share_coarser_tile }
+import ./search {
+  chosen_coarser, has_gap, lacks_some_finer, may_have_finer, nearest_coarser, share_coarser_tile,
+}
 import ./store { Store }
 
 // A step is a look at one place in the store, such as a cell's tile. It takes about as long as
@@ -28,11 +35,11 @@ pub fn add_shown_tiles<T: Owned, n>(edit tiles: Set<Tile<n>>, store: Store<T, n>
 
   // A complete set of finer tiles in a plane takes about four steps for every three tiles.
   if add_from_cells(edit tiles, store, view, steps: in_view.size * 3 / 2) { return }
-  add_from_list(edit tiles, store, view, in_view)
+  add_from_tiles_in_view(edit tiles, store, view, in_view)
 }
 
-// Goes through a view as a cover does, but keeps only the tiles. Returns false if it runs out of
-// steps, and then it may have added only some of them.
+// Goes through a view as `cover_view` and `borrowed_patch` do, but keeps only the tiles. Returns
+// false if it runs out of steps, and then it may have added only some of them.
 fn add_from_cells<T: Owned, n>(
   edit tiles: Set<Tile<n>>,
   store: Store<T, n>,
@@ -69,7 +76,7 @@ fn add_from_cells<T: Owned, n>(
 
     coarser = nearest_coarser(store, cell, view.level)
     if not spend(edit steps_left, Size.of(view.level - (coarser?.level else 0))) { return false }
-    if coarser is some(tile) and has_gap(store, cell, view.level) {
+    if chosen_coarser(store, view, cell, coarser) is some(tile) {
       tiles.add(tile)
     } else if not add_finer(edit tiles, store, cell, view.level, edit steps_left) {
       return false
@@ -79,8 +86,8 @@ fn add_from_cells<T: Owned, n>(
   true
 }
 
-// Adds the nearest tiles in a cell that are finer than `level`, or returns false if it runs out of
-// steps.
+// Adds the nearest tiles in a cell that are finer than `level`, which are those of `finer_patch`,
+// or returns false if it runs out of steps.
 fn add_finer<T: Owned, n>(
   edit tiles: Set<Tile<n>>,
   store: Store<T, n>,
@@ -100,11 +107,7 @@ fn add_finer<T: Owned, n>(
     }
   }
 
-  if not store.has_finer(store.grid.tile_at(level, cell.low)) {
-    proof nothing_is_finer(store, cell, level)
-    return true
-  }
-
+  if not may_have_finer(store, cell, level) { return true }
   if not spend(edit steps_left, store.grid.cell_count(cell, level + 1)) { return false }
   parts = store.grid.cells(cell, level + 1)
   for done, part in parts {
@@ -157,25 +160,27 @@ fn tiles_in_view<T: Owned, n>(store: Store<T, n>, view: View<n>) -> List<Tile<n>
   in_view
 }
 
-// Adds those of some stored tiles that a view draws.
-fn add_from_list<T: Owned, n>(
+// The last resort, for a view with too many cells or parts to walk through. It tests each stored
+// tile that's in view, so its cost goes by those and not by the view's size.
+fn add_from_tiles_in_view<T: Owned, n>(
   edit tiles: Set<Tile<n>>,
   store: Store<T, n>,
   view: View<n>,
-  stored: [Tile<n>],
+  in_view: [Tile<n>],
 ) {
   require store.grid.has_level(view.level)
-  proved require every tile in stored { store.has(tile) }
+  proved require every tile in in_view { store.has(tile) }
 
   claim every tile: Tile<n> {
-    tiles.has(tile) == ((old tiles).has(tile) or (stored.has(tile) and is_shown(store, view, tile)))
+    tiles.has(tile)
+      == ((old tiles).has(tile) or (in_view.has(tile) and is_shown(store, view, tile)))
   }
 
   var gaps = Map<Tile<n>, Bool>()
-  for done, tile in stored {
+  for done, tile in in_view {
     invariant every other: Tile<n> {
       tiles.has(other)
-        == ((old tiles).has(other) or (stored[..done].has(other) and is_shown(store, view, other)))
+        == ((old tiles).has(other) or (in_view[..done].has(other) and is_shown(store, view, other)))
     }
 
     if is_drawn(store, view, tile, edit gaps) { tiles.add(tile) }

@@ -1,6 +1,6 @@
 part of search
 
-pub proof fn nothing_is_finer<T: Owned, n>(store: Store<T, n>, cell: Area<n>, level: Int) {
+proof fn nothing_is_finer<T: Owned, n>(store: Store<T, n>, cell: Area<n>, level: Int) {
   require is_in_one_tile(store.grid, cell, level)
   require not store.has_finer(store.grid.tile_over(level, cell.low))
 
