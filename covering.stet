@@ -174,6 +174,6 @@ fn finer_patch<T: Owned, n>(store: Store<T, n>, cell: Area<n>, level: Int) -> Pa
   }
 
   // The finer tiles may all be outside the cell. They mustn't break its hole into smaller ones, or
-  // removing a tile that the view doesn't use would change the view.
+  // removing a tile that the view doesn't show would change the view.
   if patch.pieces.is_empty() { none } else { patch }
 }

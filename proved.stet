@@ -39,12 +39,12 @@ fn remove_unneeded<n>(
 
 spec fn look_the_same<n>(first: Cover<n>, second: Cover<n>) -> Bool {
   (every point: [Int; n] {
-    tile_drawn_at(first, point) == tile_drawn_at(second, point)
+    tile_shown_at(first, point) == tile_shown_at(second, point)
       and has_hole_at(first, point) == has_hole_at(second, point)
   }) and every tile: Tile<n> { first.fetch.has(tile) == second.fetch.has(tile) }
 }
 
-spec fn tile_drawn_at<n>(cover: Cover<n>, point: [Int; n]) -> Tile<n>? {
+spec fn tile_shown_at<n>(cover: Cover<n>, point: [Int; n]) -> Tile<n>? {
   cover.pieces[try cover.pieces.find_where(piece => piece.area.holds(point))].tile
 }
 
@@ -52,7 +52,7 @@ spec fn has_hole_at<n>(cover: Cover<n>, point: [Int; n]) -> Bool {
   any hole in cover.holes { hole.holds(point) }
 }
 
-// Any tile that a plan starts is drawn by a named view if it arrives at once. This returns whether
+// Any tile that a plan starts is shown by a named view if it arrives at once. This returns whether
 // the plan started the given tile.
 fn plan_and_store<n>(
   edit map: TileMap<Int, n>,

@@ -1,4 +1,4 @@
-// Finds the stored tiles that a view draws, in at most about one pass through the store.
+// Finds the stored tiles that a view shows, in at most about one pass through the store.
 
 // These are the tiles of a cover's pieces, so this file and covering.stet have to change together.
 // They share their choices, which are in search.stet. Their loops are apart because a cover builds
@@ -183,13 +183,13 @@ fn add_from_tiles_in_view<T: Owned, n>(
         == ((old tiles).has(other) or (in_view[..done].has(other) and is_shown(store, view, other)))
     }
 
-    if is_drawn(store, view, tile, edit gaps) { tiles.add(tile) }
+    if view_shows(store, view, tile, edit gaps) { tiles.add(tile) }
   }
 }
 
-// Whether a view draws a stored tile. `gaps` remembers which wanted tiles' finer ones have a gap,
+// Whether a view shows a stored tile. `gaps` remembers which wanted tiles' finer ones have a gap,
 // so that a set is searched once and not for each of its tiles.
-fn is_drawn<T: Owned, n>(
+fn view_shows<T: Owned, n>(
   store: Store<T, n>,
   view: View<n>,
   tile: Tile<n>,
@@ -204,13 +204,13 @@ fn is_drawn<T: Owned, n>(
   part = store.grid.clip(view.area, tile) else return false
   if tile.level == view.level { return true }
 
-  // A coarser tile is drawn unless finer ones, of whatever level, hide all of its part.
+  // A coarser tile is shown unless finer ones, of whatever level, hide all of its part.
   if tile.level < view.level {
     proof coarser_tile_shows(store, view, tile, part)
     return has_gap(store, part, tile.level)
   }
 
-  // A finer tile may be hidden by one that's nearer to the wanted level. Otherwise it's drawn if
+  // A finer tile may be hidden by one that's nearer to the wanted level. Otherwise it's shown if
   // there's no coarser one, or if its set is complete.
   proof finer_tile_shows(store, view, tile, part.low)
   above = nearest_coarser(store, part, tile.level) else return true

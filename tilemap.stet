@@ -110,7 +110,7 @@ pub fn TileMap.remove(edit self, tile: Tile<n>) -> ignorable T? {
   @store.remove(tile)
 }
 
-// Returns which part of which tile to use for each piece of a view, and the tiles worth fetching.
+// Returns which part of which tile to draw for each piece of a view, and the tiles worth fetching.
 pub fn TileMap.cover(self, view: View<n>) -> Cover<n> fails NoSuchLevel {
   claim terminates
   claim fails == not @grid().has_level(view.level)
@@ -159,7 +159,7 @@ pub fn TileMap.cover(self, view: View<n>) -> Cover<n> fails NoSuchLevel {
   cover_view(@store, view)
 }
 
-// Registers a view, or moves the one that has this name. The tiles that it uses count as needed.
+// Registers a view, or moves the one that has this name. The tiles that it shows count as needed.
 pub fn TileMap.set_view(edit self, name: Str, view: View<n>) fails NoSuchLevel {
   claim fails == not @grid().has_level(view.level)
   claim if succeeds { @view(name) == view } else { identical(self, old self) }
@@ -180,7 +180,7 @@ pub fn TileMap.remove_view(edit self, name: Str) -> ignorable View<n>? {
   @views.swap_remove(name)
 }
 
-// Lists the stored tiles that no registered view uses, in no particular order. Any or all of them
+// Lists the stored tiles that no registered view shows, in no particular order. Any or all of them
 // can be removed without changing those views. Ask again once the tiles or views have changed.
 pub fn TileMap.unneeded(self) -> List<Tile<n>> {
   claim every tile: Tile<n> {
@@ -196,8 +196,8 @@ pub fn TileMap.unneeded(self) -> List<Tile<n>> {
 }
 
 // Removes unneeded tiles, oldest first, until no more than `budget` tiles are stored, and returns
-// them with their values in that order. A tile that a registered view uses is never removed, so the
-// map stays over a budget that's too small for its views.
+// them with their values in that order. A tile that a registered view shows is never removed, so
+// the map stays over a budget that's too small for its views.
 pub fn TileMap.trim(edit self, budget: Int) -> ignorable List<(Tile<n>, T)> fails NegativeBudget {
   spec before = old self
 

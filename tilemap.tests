@@ -42,7 +42,7 @@ test "a plane that divides along one axis is covered left of the origin" {
   ]
 }
 
-test "a tile is needed while any view uses it" {
+test "a tile is needed while any view shows it" {
   var map = map_of([at(1, 0), at(1, 1), at(1, 2)])
   expect map.unneeded() == map.tiles()
   map.set_view("left", view_of(0, 80, 1))

@@ -10,7 +10,7 @@ spec fn lacks_absent<n>(store: Store<Int, n>, absent: Set<Tile<n>>) -> Bool {
   every tile, _ in store.values { not absent.has(tile) }
 }
 
-// A tile at the wanted level or a coarser one is drawn at a point that has nothing finer.
+// A tile at the wanted level or a coarser one is shown at a point that has nothing finer.
 proof fn nearest_tile_shows<n>(
   store: Store<Int, n>,
   view: View<n>,
@@ -137,7 +137,7 @@ proof fn places_stay<n>(
 
   completeness_stays(before, after, view, wanted)
 
-  // A stored stand-in is drawn wherever the finer tiles have a gap, so it isn't removed.
+  // A stored stand-in is shown wherever the finer tiles have a gap, so it isn't removed.
   if stand_in(before.grid, absent, wanted, view.level) is some(coarser) and before.has(coarser) {
     prove every point: [Int; n] {
       if view.area.holds(point)

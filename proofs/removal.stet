@@ -138,7 +138,7 @@ proof fn cover_shows_best<n>(
 ) {
   require is_cover_of(cover, store, view)
 
-  claim tile_drawn_at(cover, point)
+  claim tile_shown_at(cover, point)
     == if view.area.holds(point) { best_tile(store, view, point) } else { none }
   claim has_hole_at(cover, point)
     == (view.area.holds(point) and best_tile(store, view, point) is none)
@@ -157,7 +157,7 @@ proof fn covers_agree<n>(
   claim look_the_same(first, second)
 
   prove every point: [Int; n] {
-    tile_drawn_at(first, point) == tile_drawn_at(second, point)
+    tile_shown_at(first, point) == tile_shown_at(second, point)
       and has_hole_at(first, point) == has_hole_at(second, point)
   } by {
     cover_shows_best(first, before, view, point)

@@ -11,10 +11,11 @@ fn check_unneeded<n>(
   map: TileMap<Int, n>,
   edit rng: random.Rng,
 ) {
-  used = Set.of(views.values().flat_map(view => world.best(view).values().filter_map(tile => tile)))
+  shown =
+    Set.of(views.values().flat_map(view => world.best(view).values().filter_map(tile => tile)))
   var unneeded = map.unneeded()
-  expect Set.of(unneeded) == Set.of(world.stored.keys()).difference(used)
-  expect unneeded.size == world.stored.size - used.size
+  expect Set.of(unneeded) == Set.of(world.stored.keys()).difference(shown)
+  expect unneeded.size == world.stored.size - shown.size
   expect Set.of(map.tiles()) == Set.of(world.stored.keys()) and map.tiles().size == map.size()
 
   // Any of them can go, in any order.

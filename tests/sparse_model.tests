@@ -43,17 +43,17 @@ fn compare_sparse_unneeded<n>(seed: u64) {
   var rng = random.new(seed)
   world = sparse_world<n>(edit rng)
   everywhere = Area { low: [Int.min_value(); n], high: [Int.max_value(); n] }
-  var map = world.to_map(), unused = Set.of(world.stored.keys())
+  var map = world.to_map(), unneeded = Set.of(world.stored.keys())
   for name in 0..=rng.below(2) {
     around = random_area(edit rng, world, rng.below(world.finest_level + 1))
     area = if rng.below(4) == 0 { everywhere } else { around }
     view = View { area, level: rng.below(world.finest_level + 1) }
     map.set_view("{name}", view)
     shown = world.best_at(view, world.corners(view)).values().filter_map(tile => tile)
-    unused = unused.difference(Set.of(shown))
+    unneeded = unneeded.difference(Set.of(shown))
   }
 
-  expect Set.of(tasks.isolated(limits: small_budget, () => map.unneeded())) == unused
+  expect Set.of(tasks.isolated(limits: small_budget, () => map.unneeded())) == unneeded
 }
 
 test "a few tiles are sorted into needed and unneeded cheaply, for any view" (seed: u64) {

@@ -16,12 +16,12 @@ fn store<n>(edit world: World<n>, edit map: TileMap<Int, n>, tile: Tile<n>, valu
   world.stored[tile] = value
 }
 
-// Takes one tile at a time, and works out afresh what the views draw.
+// Takes one tile at a time, and works out afresh what the views show.
 fn trim<n>(edit world: World<n>, views: [View<n>], budget: Int) -> List<(Tile<n>, Int)> {
   var removed = List<(Tile<n>, Int)>()
   while world.stored.size > budget {
-    drawn = views.flat_map(view => world.best(view).values())
-    tile: Tile<n> = world.stored.keys().first_where(other => not drawn.has(other)) else break
+    shown = views.flat_map(view => world.best(view).values())
+    tile: Tile<n> = world.stored.keys().first_where(other => not shown.has(other)) else break
     removed.push((tile, world.stored[tile]))
     forget(edit world, tile)
   }

@@ -69,7 +69,7 @@ test "a trim leaves requests, failures and absences alone" {
     == Plan { start: [at(2, 0)], ask_again_at: 1000 }
 }
 
-test "a tile that a view draws is passed over, and keeps its age" {
+test "a tile that a view shows is passed over, and keeps its age" {
   var map = map_of([at(3, 0), at(3, 5), at(3, 6), at(3, 7)])
   map.set_view("main", view_of(0, 10, 3))
   expect trimmed_tiles(edit map, 3) == [at(3, 5)]
@@ -77,7 +77,7 @@ test "a tile that a view draws is passed over, and keeps its age" {
   expect trimmed_tiles(edit map, 1) == [at(3, 0), at(3, 6)]
 }
 
-test "every view keeps the coarser and finer tiles that it draws, whatever the budget" {
+test "every view keeps the coarser and finer tiles that it shows, whatever the budget" {
   var map = map_of([at(1, 0), at(0, 0), at(3, 8), at(3, 9), at(3, 20)])
   map.set_view("zoomed in", view_of(0, 10, 3))
   map.set_view("zoomed out", view_of(80, 100, 2))

@@ -53,7 +53,7 @@ fn line_of(size: Int) -> TileMap<Int, 1> {
   map
 }
 
-test "a trim within the budget is cheap, however many tiles the views draw" {
+test "a trim within the budget is cheap, however many tiles the views show" {
   var map = line_of(60_000)
   map.set_view("wide", view_of(0, 60_000, 1))
   removed = tasks.isolated(limits: small_budget, () => {
@@ -126,7 +126,7 @@ test "a small view costs a trim little, however many finer tiles it hides" {
   view = View { area: Area { low: [0, 0, 0], high: [100, 30, 1] }, level: 1 }
   map.set_view("screen", view)
 
-  // With a gap in the block, the view is drawn from a coarser level, its own or the next finer one.
+  // With a gap in the block, the view shows a coarser level, its own or the next finer one.
   map.remove(Tile { level: 3, position: [0, 0, 0] })
   for tile in map.cover(View { ..view, level: each(0, 1, 2) }).fetch { map.put(tile, 0) }
   check_trims_are_cheap(map)
