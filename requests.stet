@@ -31,16 +31,19 @@ type Wait = Int where first_wait_ms <= it <= longest_wait_ms
 // When a tile last failed, and how long it waits from then.
 pub data Failure { at: Int, wait_ms: Wait }
 
+// An open request is fresh until reports are next forgotten. After that the server's answer may be
+// out of date. Each keeps a count and not a flag, so that forgetting needn't go through them all.
+pub data Request { forgettings_before: Int }
+
 pub type Requests<n> {
-  // For each open request, the number of forgettings before it was started.
-  pub readonly open: Map<Tile<n>, Int>,
+  pub readonly open: Map<Tile<n>, Request>,
   pub readonly failures: Map<Tile<n>, Failure>,
   // The tiles that the server doesn't have.
   pub readonly absent: Set<Tile<n>>,
   // The number of times that reports have been forgotten.
   forgettings: Int,
 }
-  claim every _, started in @open { started <= @forgettings }
+  claim every _, request in @open { request.forgettings_before <= @forgettings }
 
 pub fn Requests.new() -> Requests<n> {
   Requests { open: Map(), failures: Map(), absent: Set(), forgettings: 0 }
@@ -76,12 +79,8 @@ pub fn Requests.plan(edit self, useful: Set<Tile<n>>, limit: Int, now: Int) -> P
       @open.has(other) == (plan.start.has(other) or ((old @open).has(other) and useful.has(other)))
     }
 
-    invariant every other, started in @open {
-      if plan.start.has(other) {
-        started == @forgettings
-      } else {
-        (old @open).get(other) == started
-      }
+    invariant every other, request in @open {
+      if plan.start.has(other) { @is_fresh(other) } else { (old @open).get(other) == request }
     }
 
     invariant every started in plan.start {
@@ -102,7 +101,7 @@ pub fn Requests.plan(edit self, useful: Set<Tile<n>>, limit: Int, now: Int) -> P
       end = failure.at.checked_add(failure.wait_ms) else continue
       plan.ask_again_at = min(plan.ask_again_at else end, end)
     } else if @open.size < limit {
-      @open[tile] = @forgettings
+      @open[tile] = Request { forgettings_before: @forgettings }
       plan.start.push(tile)
     }
   }
@@ -127,8 +126,9 @@ pub fn Requests.report_failure(edit self, tile: Tile<n>, at: Int) {
 }
 
 pub fn Requests.report_absent(edit self, tile: Tile<n>) {
-  // The answer to a request from before the last forgetting may be out of date.
-  if @open.swap_remove(tile) == @forgettings { @absent.add(tile) }
+  request = @open.swap_remove(tile) else return
+  is_fresh = request.forgettings_before == @forgettings
+  if is_fresh { @absent.add(tile) }
 }
 
 pub fn Requests.forget_reports(edit self) {
@@ -146,7 +146,9 @@ pub spec fn Requests.wait_end(self, tile: Tile<n>, now: Int) -> Int? {
 }
 
 // Whether a tile has an open request that was started after reports were last forgotten.
-pub spec fn Requests.is_fresh(self, tile: Tile<n>) -> Bool { @open.get(tile) == @forgettings }
+pub spec fn Requests.is_fresh(self, tile: Tile<n>) -> Bool {
+  @open.get(tile) is some(request) and request.forgettings_before == @forgettings
+}
 
 // Whether a tile is neither open nor waiting.
 pub spec fn Requests.is_ready(self, tile: Tile<n>, now: Int) -> Bool {

@@ -11,7 +11,7 @@ data Loader<n> {
   views: Map<Text, View<n>> = Map(),
   open: Set<Tile<n>> = Set(),
   // The tiles that have been started since reports were last forgotten.
-  started_since: Set<Tile<n>> = Set(),
+  fresh: Set<Tile<n>> = Set(),
   absent: Set<Tile<n>> = Set(),
   // The time of each failure that hasn't been cleared.
   failures: Map<Tile<n>, List<Int>> = Map(),
@@ -70,7 +70,7 @@ fn Loader.plan<n>(edit self, map: TileMap<Int, n>, query: Query) -> Plan<n> {
   for tile in useful {
     if @open.size < query.limit and not @open.has(tile) and @wait_end(tile, query.now) is none {
       @open.add(tile)
-      @started_since.add(tile)
+      @fresh.add(tile)
       plan.start.push(tile)
     }
   }
@@ -121,22 +121,22 @@ fn check_plan<n>(
 }
 
 // Answers requests in any order, while trimming to a budget, or else removing every unneeded tile.
-// No tile may be answered twice, and there are only so many, so loading ends. An absence isn't an
-// answer if its request is `outdated`, which means that it was open when reports were forgotten.
+// No tile may be answered twice, and there are only so many, so loading ends. An absence is only
+// an answer if its request is fresh, so it wasn't yet open when reports were last forgotten.
 fn check_loading_ends<n>(
   take map: TileMap<Int, n>,
-  take outdated: Set<Tile<n>>,
+  take not_fresh: Set<Tile<n>>,
   query: Query,
   budget: Int?,
   edit rng: random.Rng,
 ) {
   var answered = Set<Tile<n>>()
   loop {
-    for tile in ask(edit map, query).cancel { outdated.swap_remove(tile) }
+    for tile in ask(edit map, query).cancel { not_fresh.swap_remove(tile) }
     open = map.open_requests()
     tile = rng.choice(open) else return
-    (is_absent, is_outdated) = (rng.below(3) == 0, outdated.swap_remove(tile))
-    expect (is_absent and is_outdated) or answered.add(tile)
+    (is_absent, is_fresh) = (rng.below(3) == 0, not not_fresh.swap_remove(tile))
+    expect (is_absent and not is_fresh) or answered.add(tile)
     if is_absent { map.report_absent(tile) } else { map.put(tile, 0) }
     if budget is some(size) {
       map.trim(size)
@@ -195,9 +195,7 @@ fn compare<n>(empty: World<n>, reach: Int, seed: u64) {
         }
         1 => {
           map.report_absent(tile)
-          if loader.open.swap_remove(tile) and loader.started_since.has(tile) {
-            loader.absent.add(tile)
-          }
+          if loader.open.swap_remove(tile) and loader.fresh.has(tile) { loader.absent.add(tile) }
         }
         else => {}
       }
@@ -207,7 +205,7 @@ fn compare<n>(empty: World<n>, reach: Int, seed: u64) {
       map.forget_reports()
       loader.failures.clear()
       loader.absent.clear()
-      loader.started_since.clear()
+      loader.fresh.clear()
     }
 
     query = random_query(edit rng, names, now)
@@ -218,9 +216,9 @@ fn compare<n>(empty: World<n>, reach: Int, seed: u64) {
   }
 
   query = Query { names, limit: 1 + rng.below(6), depth: rng.below(4), now: Int.max_value() }
-  outdated = loader.open.difference(loader.started_since)
-  check_loading_ends(map, outdated, query, budget: none, edit rng)
-  check_loading_ends(map, outdated, query, budget: rng.below(map.size() + 3), edit rng)
+  not_fresh = loader.open.difference(loader.fresh)
+  check_loading_ends(map, not_fresh, query, budget: none, edit rng)
+  check_loading_ends(map, not_fresh, query, budget: rng.below(map.size() + 3), edit rng)
 }
 
 test "plans for a line agree with the model" (seed: u64) {
