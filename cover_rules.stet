@@ -41,6 +41,7 @@ pub spec fn stay_in_tiles<n>(
     and every hole in holes { is_in_one_tile(grid, hole, level) }
 }
 
+// Whether each source is in the right spot and, however it's rounded, can be read from its tile.
 pub spec fn have_right_sources<n>(pieces: [Piece<n>], grid: Grid<n>) -> Bool {
   every piece in pieces {
     has_right_source(piece, grid) and piece.source.fits_in(grid.tile_size)

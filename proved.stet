@@ -12,29 +12,75 @@ import ./tilemap { Cover, Grid, Tile, TileMap, View }
 import ./useful { stand_in_is_over }
 import ./worth { fetch_place, is_useful_to, preview_place, stand_in, would_fill_hole }
 
-// Removing any of the tiles that are listed as unneeded, in any order, leaves a registered view as
-// it was. This returns the view's covers from before and after.
+// Removing any of the tiles that are listed as unneeded, in any order, leaves a registered view
+// alone. This returns the view's covers from before and after.
 fn remove_unneeded<n>(
   edit map: TileMap<Int, n>,
   name: Str,
+  depth: Int,
   chosen: [Tile<n>],
 ) -> (Cover<n>, Cover<n>)? {
-  claim succeeds and (result is none) == ((old map).view(name) is none)
-  claim if succeeds and result is some((first, second)) { look_the_same(first, second) }
+  spec before = old map
+
+  claim succeeds and leaves_view_alone(before, map, name, depth, result)
 
   view = try map.view(name)
   first = map.cover(view)
   unneeded = map.unneeded()
   prove every tile in unneeded { not is_shown(map.store, view, tile) }
   for tile in chosen {
-    invariant keeps_shown((old map).store, map.store, view)
+    invariant keeps_shown(before.store, map.store, view)
 
     if unneeded.has(tile) { map.remove(tile) }
   }
 
   second = map.cover(view)
-  proof covers_agree(first, (old map).store, second, map.store, view)
+  proof covers_agree(first, before.store, second, map.store, view)
+  proof useful_tiles_stay(before.store, map.store, before.requests.absent, view, depth)
   (first, second)
+}
+
+// So does a trim, whatever the budget.
+fn trim_while_loading<n>(
+  edit map: TileMap<Int, n>,
+  name: Str,
+  depth: Int,
+  budget: Size,
+) -> (Cover<n>, Cover<n>)? {
+  spec before = old map
+
+  claim succeeds and leaves_view_alone(before, map, name, depth, result)
+
+  view = try map.view(name)
+  first = map.cover(view)
+  map.trim(budget)
+  prove keeps_shown(before.store, map.store, view)
+  second = map.cover(view)
+  proof covers_agree(first, before.store, second, map.store, view)
+  proof useful_tiles_stay(before.store, map.store, before.requests.absent, view, depth)
+  (first, second)
+}
+
+// Whether the requests and a view are as they were, the view's covers look the same, and the same
+// tiles are useful to it. There are no covers if no view has this name.
+spec fn leaves_view_alone<n>(
+  before: TileMap<Int, n>,
+  after: TileMap<Int, n>,
+  name: Str,
+  depth: Int,
+  covers: (Cover<n>, Cover<n>)?,
+) -> Bool {
+  identical(after.requests, before.requests)
+    and after.view(name) == before.view(name)
+    and match before.view(name) {
+      some(view) => covers is some((first, second))
+        and look_the_same(first, second)
+        and every tile: Tile<n> {
+          is_useful_to(after.store, after.requests.absent, view, depth, tile)
+            == is_useful_to(before.store, before.requests.absent, view, depth, tile)
+        }
+      none => covers is none
+    }
 }
 
 spec fn look_the_same<n>(first: Cover<n>, second: Cover<n>) -> Bool {
@@ -87,65 +133,6 @@ fn plan_and_store<n>(
   true
 }
 
-// Removing any of the tiles that are listed as unneeded leaves the requests as they were, and the
-// same tiles useful to each registered view.
-fn remove_unneeded_while_loading<n>(
-  edit map: TileMap<Int, n>,
-  name: Str,
-  depth: Int,
-  chosen: [Tile<n>],
-) {
-  spec before = old map
-
-  claim identical(map.requests, before.requests) and map.view(name) == before.view(name)
-  claim if map.view(name) is some(view) {
-    every tile: Tile<n> {
-      is_useful_to(map.store, map.requests.absent, view, depth, tile)
-        == is_useful_to(before.store, before.requests.absent, view, depth, tile)
-    }
-  }
-
-  view = map.view(name) else return
-  unneeded = map.unneeded()
-  prove every tile in unneeded { not is_shown(map.store, view, tile) }
-  for tile in chosen {
-    invariant keeps_shown(before.store, map.store, view)
-
-    if unneeded.has(tile) { map.remove(tile) }
-  }
-
-  proof useful_tiles_stay(before.store, map.store, before.requests.absent, view, depth)
-}
-
-// Whatever the budget, a trim leaves a registered view as it was, and the same tiles useful to it.
-// This returns the view's covers from before and after.
-fn trim_while_loading<n>(
-  edit map: TileMap<Int, n>,
-  name: Str,
-  depth: Int,
-  budget: Size,
-) -> (Cover<n>, Cover<n>)? {
-  spec before = old map
-
-  claim succeeds and (result is none) == (before.view(name) is none)
-  claim if succeeds and result is some((first, second)) { look_the_same(first, second) }
-  claim if map.view(name) is some(view) {
-    every tile: Tile<n> {
-      is_useful_to(map.store, map.requests.absent, view, depth, tile)
-        == is_useful_to(before.store, before.requests.absent, view, depth, tile)
-    }
-  }
-
-  view = try map.view(name)
-  first = map.cover(view)
-  map.trim(budget)
-  prove keeps_shown(before.store, map.store, view)
-  second = map.cover(view)
-  proof covers_agree(first, before.store, second, map.store, view)
-  proof useful_tiles_stay(before.store, map.store, before.requests.absent, view, depth)
-  (first, second)
-}
-
 // A request that was open when reports were forgotten doesn't leave its tile marked absent, even if
 // there's a plan before its answer, and any other answers come first.
 fn answer_after_forgetting<n>(
@@ -193,8 +180,7 @@ fn use_all<n>(grid: Grid<n>, tile: Tile<n>, view: View<n>) {
   var map = TileMap<Int, n>(Grid(grid.tile_size, grid.finest_level(), grid.split))
   map.put(tile, 0)
   map.set_view("view", View { ..view, area: view.area.overlap(grid.area_of(tile)) })
-  _ = remove_unneeded(edit map, "view", [tile])
-  remove_unneeded_while_loading(edit map, "view", depth: 1, chosen: [tile])
+  _ = remove_unneeded(edit map, "view", depth: 1, chosen: [tile])
   _ = (plan_and_store(edit map, ["view"], limit: 1, depth: 1, now: 0, tile), map.open_requests())
   _ = trim_while_loading(edit map, "view", depth: 1, budget: 0)
   map.report_failure(tile, at: 0)

@@ -150,11 +150,6 @@ pub fn TileMap.cover(self, view: View<n>) -> Cover<n> fails NoSuchLevel {
     }
   }
 
-  // However it's rounded, a source can be read from its tile.
-  claim if succeeds {
-    every piece in result.pieces { piece.source.fits_in(@grid().tile_size) }
-  }
-
   @store.grid.check_level(view.level)
   cover_view(@store, view)
 }
@@ -183,10 +178,7 @@ pub fn TileMap.remove_view(edit self, name: Str) -> ignorable View<n>? {
 // Lists the stored tiles that no registered view shows, in no particular order. Any or all of them
 // can be removed without changing those views. Ask again once the tiles or views have changed.
 pub fn TileMap.unneeded(self) -> List<Tile<n>> {
-  claim every tile: Tile<n> {
-    result.has(tile)
-      == (@has(tile) and every _, view in @views { not is_shown(@store, view, tile) })
-  }
+  claim every tile: Tile<n> { result.has(tile) == (@has(tile) and not @is_needed(tile)) }
 
   claim result.all_distinct(tile => tile)
   claim terminates
