@@ -18,7 +18,7 @@ import ./fetch {
 import ./grid { Grid, is_in_one_tile }
 import ./piece { piece_of }
 import ./search {
-  chosen_coarser, lacks_all_finer, may_have_finer, nearest_coarser, share_coarser_tile,
+  chosen_coarser, lacks_all_finer, may_have_finer, nearest_coarser, have_same_nearest_coarser,
 }
 import ./store { Store }
 import ./urgency { is_most_urgent_first, may_precede, off_center, sharpness_at }

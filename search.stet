@@ -6,7 +6,7 @@ part proofs/search
 import ./area { Area, is_cut_from, next_multiple }
 import ./best { best_tile, coarser_tile, finer_tile }
 import ./cover { View }
-import ./grid { Tile, cut_gives_cells, is_in_one_tile, share_coarser_tiles, tiles_nest }
+import ./grid { Tile, cut_gives_cells, is_in_one_tile, share_tiles_above, tiles_nest }
 import ./store { Store }
 
 // Returns the stored tile over a cell at the nearest level that's coarser than `level`.
@@ -27,7 +27,7 @@ internal fn nearest_coarser<T: Owned, n>(
       coarser_tile(store, level, point) == coarser_tile(store, level, cell.low)
     }
   } by {
-    share_coarser_tile(store, level, point, cell.low)
+    have_same_nearest_coarser(store, level, point, cell.low)
   }
 
   for coarser in reverse 0..level {

@@ -45,7 +45,7 @@ proof fn patch_ranks_right<T: Owned, n>(
     prove every point: [Int; n] {
       if entry.cell.holds(point) { sharpness_at(store, view, point) == entry.sharpness }
     } by {
-      share_coarser_tile(store, view.level, point, spot)
+      have_same_nearest_coarser(store, view.level, point, spot)
     }
   } else {
     spot = patch.holes[0].low

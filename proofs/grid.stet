@@ -97,14 +97,8 @@ pub proof fn tiles_nest<n>(grid: Grid<n>, coarse: Int, fine: Int, point: [Int; n
   if coarse < fine - 1 { tiles_nest(grid, coarse, fine - 1, point) }
 }
 
-// Two points that share a tile share every coarser one.
-pub proof fn share_coarser_tiles<n>(
-  grid: Grid<n>,
-  coarse: Int,
-  fine: Int,
-  a: [Int; n],
-  b: [Int; n],
-) {
+// Two points that share a tile share every coarser one, whether or not it's stored.
+pub proof fn share_tiles_above<n>(grid: Grid<n>, coarse: Int, fine: Int, a: [Int; n], b: [Int; n]) {
   require 0 <= coarse <= fine,
     grid.has_level(fine),
     grid.tile_over(fine, a) == grid.tile_over(fine, b)
@@ -115,6 +109,6 @@ pub proof fn share_coarser_tiles<n>(
   if coarse < fine {
     tiles_nest_once(grid, fine, a)
     tiles_nest_once(grid, fine, b)
-    share_coarser_tiles(grid, coarse, fine - 1, a, b)
+    share_tiles_above(grid, coarse, fine - 1, a, b)
   }
 }

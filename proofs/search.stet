@@ -13,7 +13,8 @@ proof fn nothing_is_finer<T: Owned, n>(store: Store<T, n>, cell: Area<n>, level:
   }
 }
 
-pub proof fn share_coarser_tile<T: Owned, n>(
+// Two points that share a tile fall back on the same stored one.
+pub proof fn have_same_nearest_coarser<T: Owned, n>(
   store: Store<T, n>,
   level: Int,
   a: [Int; n],
@@ -26,7 +27,7 @@ pub proof fn share_coarser_tile<T: Owned, n>(
   claim coarser_tile(store, level, a) == coarser_tile(store, level, b)
 
   if level > 0 {
-    share_coarser_tiles(store.grid, level - 1, level, a, b)
-    share_coarser_tile(store, level - 1, a, b)
+    share_tiles_above(store.grid, level - 1, level, a, b)
+    have_same_nearest_coarser(store, level - 1, a, b)
   }
 }

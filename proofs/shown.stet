@@ -53,7 +53,7 @@ proof fn coarser_tile_shows<T: Owned, n>(
         part.holds(gap) and finer_tile(store, tile.level, gap) is none
       }
     } by {
-      share_coarser_tile(store, view.level, point, gap)
+      have_same_nearest_coarser(store, view.level, point, gap)
     }
   }
 }
@@ -83,7 +83,7 @@ proof fn finer_tile_shows<T: Owned, n>(
       }
     }
   } by {
-    share_coarser_tile(store, tile.level, point, spot)
-    share_coarser_tiles(store.grid, view.level, tile.level, point, spot)
+    have_same_nearest_coarser(store, tile.level, point, spot)
+    share_tiles_above(store.grid, view.level, tile.level, point, spot)
   }
 }
