@@ -5,12 +5,12 @@ must only panic explicitly
 
 part proofs/loading, proofs/removal
 
-import ./best { best_tile, coarser_tile, finer_tile, has_complete_set, is_shown }
+import ./best { best_tile, finer_tile, has_complete_set, is_shown }
 import ./cover_rules { is_missing, lists_missing, shows_best, times_covered }
 import ./store { Store }
 import ./tilemap { Cover, Grid, Tile, TileMap, View }
 import ./useful { stand_in_is_over }
-import ./worth { fetch_place, is_useful_to, preview_place, stand_in, would_fill_hole }
+import ./worth { fetch_place, is_useful_to, preview_place, stand_in }
 
 // Removing any of the tiles that are listed as unneeded, in any order, leaves a registered view
 // alone. This returns the view's covers from before and after.

@@ -10,7 +10,7 @@ part proofs/shown
 import ./area { Area, times_held }
 import ./best { best_tile, coarser_tile, finer_tile, has_complete_set, is_shown }
 import ./cover { View }
-import ./grid { Grid, Tile, is_in_one_tile, share_tiles_above }
+import ./grid { Tile, is_in_one_tile, share_tiles_above }
 import ./search {
   chosen_coarser, has_gap, lacks_some_finer, may_have_finer, nearest_coarser,
   have_same_nearest_coarser,

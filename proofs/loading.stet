@@ -131,8 +131,6 @@ proof fn places_stay<n>(
     if view.area.holds(point) {
       best_tile(after, view, point) == best_tile(before, view, point)
     }
-  } by {
-    best_tile_stays(before, after, view, point)
   }
 
   completeness_stays(before, after, view, wanted)

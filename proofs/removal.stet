@@ -13,42 +13,6 @@ spec fn is_subset<n>(after: Store<Int, n>, before: Store<Int, n>) -> Bool {
   }
 }
 
-proof fn finer_tile_stays<n>(
-  before: Store<Int, n>,
-  after: Store<Int, n>,
-  level: Int,
-  point: [Int; n],
-) {
-  require is_subset(after, before)
-  require if finer_tile(before, level, point) is some(tile) { after.has(tile) }
-  decreases max(before.grid.finest_level() - level, 0)
-
-  claim finer_tile(after, level, point) == finer_tile(before, level, point)
-
-  if 0 <= level < before.grid.finest_level()
-      and not before.has(before.grid.tile_over(level + 1, point)) {
-    finer_tile_stays(before, after, level + 1, point)
-  }
-}
-
-proof fn coarser_tile_stays<n>(
-  before: Store<Int, n>,
-  after: Store<Int, n>,
-  level: Int,
-  point: [Int; n],
-) {
-  require is_subset(after, before)
-  require if coarser_tile(before, level, point) is some(tile) { after.has(tile) }
-  decreases max(level, 0)
-
-  claim coarser_tile(after, level, point) == coarser_tile(before, level, point)
-
-  if 0 < level <= before.grid.finest_level()
-      and not before.has(before.grid.tile_over(level - 1, point)) {
-    coarser_tile_stays(before, after, level - 1, point)
-  }
-}
-
 proof fn shown_tile_stays<n>(
   before: Store<Int, n>,
   after: Store<Int, n>,
@@ -82,7 +46,6 @@ proof fn completeness_stays<n>(
     }
   } by {
     shown_tile_stays(before, after, view, point)
-    finer_tile_stays(before, after, view.level, point)
   }
 }
 
@@ -99,16 +62,6 @@ proof fn best_tile_stays<n>(
   claim best_tile(after, view, point) == best_tile(before, view, point)
 
   shown_tile_stays(before, after, view, point)
-  wanted = before.grid.tile_over(view.level, point)
-  if before.has(wanted) { return }
-
-  // The choice between finer and coarser tiles goes the same way as before, and either one stays.
-  completeness_stays(before, after, view, wanted)
-  if has_complete_set(before, view, wanted) {
-    finer_tile_stays(before, after, view.level, point)
-  } else {
-    coarser_tile_stays(before, after, view.level, point)
-  }
 }
 
 proof fn missing_tile_stays<n>(

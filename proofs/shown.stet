@@ -36,12 +36,6 @@ proof fn coarser_tile_shows<T: Owned, n>(
   claim is_shown(store, view, tile) == lacks_some_finer(store, part, tile.level)
 
   prove every point: [Int; n] {
-    if part.holds(point) and finer_tile(store, tile.level, point) is none {
-      best_tile(store, view, point) == tile
-    }
-  }
-
-  prove every point: [Int; n] {
     if view.area.holds(point) and best_tile(store, view, point) == tile {
       lacks_some_finer(store, part, tile.level)
     }
