@@ -36,6 +36,7 @@
 - A grid is refused if a tile has no samples, if a split is below 1 or no axis divides, if the finest level is negative, or if a tile at level 0 would span more samples than an Int can count.
 - A tile that's too far out for `area_of` can still be stored, fetched and shown.
 - If several things are wrong with a plan, the limit is reported first, then the depth, and then the first unknown name. A view may be named twice.
+- A tile that's useful in several places of a plan's order counts at the first.
 - A tile keeps its failures when its request is canceled, and while no view wants it. Forgetting clears those of a tile that's open too, so its next wait is 1,000 ms.
 - Times may be negative, and needn't be in order. A tile is waiting at any time before its last wait ends, unless it's open.
 - A wait that would end beyond the range of an Int lasts until the tile is stored or failures are forgotten.
