@@ -1,8 +1,8 @@
 // Walks through a view, and chooses the tiles that show it.
 
 // shown.stet makes the same walk, so the two have to change together. They share their choices,
-// which are in search.stet. Their loops are apart because these ones build every piece and hole,
-// whatever that costs, and those keep only the tiles and give up once they've cost too much.
+// which are in search.stet. Their loops are apart because a cover builds every piece and hole,
+// whatever that costs, while shown.stet keeps only the tiles and gives up when that costs too much.
 
 part proofs/covering
 
@@ -18,7 +18,7 @@ import ./fetch {
 import ./grid { Grid, is_in_one_tile }
 import ./piece { piece_of }
 import ./search {
-  chosen_coarser, lacks_all_finer, may_have_finer, nearest_coarser, have_same_nearest_coarser,
+  chosen_coarser, have_same_nearest_coarser, lacks_all_finer, may_have_finer, nearest_coarser,
 }
 import ./store { Store }
 import ./urgency { is_most_urgent_first, may_precede, off_center, sharpness_at }

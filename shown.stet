@@ -2,8 +2,8 @@
 
 // These are the tiles of a cover's pieces, so this file and covering.stet have to change together.
 // They share their choices, which are in search.stet. Their loops are apart because a cover builds
-// every piece and hole, and a view that only keeps a region may have billions of those. The claims
-// hold both to best.stet.
+// every piece and hole, and a view that only keeps a region may have billions of those. Both are
+// proved against best.stet, so a proof fails if they come to differ.
 
 part proofs/shown
 
@@ -12,8 +12,8 @@ import ./best { best_tile, coarser_tile, finer_tile, has_complete_set, is_shown 
 import ./cover { View }
 import ./grid { Tile, is_in_one_tile, share_tiles_above }
 import ./search {
-  chosen_coarser, has_gap, lacks_some_finer, may_have_finer, nearest_coarser,
-  have_same_nearest_coarser,
+  chosen_coarser, has_gap, have_same_nearest_coarser, lacks_some_finer, may_have_finer,
+  nearest_coarser,
 }
 import ./store { Store }
 
